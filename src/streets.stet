@@ -1,0 +1,75 @@
+// Which stretches of a grid are open, and so where the van may drive.
+import ./grid { Junction, Lane, Move, Stretch, is_straight_or_right }
+
+// A number of junctions along one side of the grid.
+pub type Extent = Int where 1 <= it <= 26
+
+pub type Streets {
+  pub readonly columns: Extent,
+  pub readonly rows: Extent,
+  pub readonly open: Set<Stretch>,
+}
+  claim every stretch in @open {
+    stretch.second.column < @columns and stretch.second.row < @rows
+  }
+
+// A grid on which every stretch is closed.
+pub fn Streets.new(columns: Extent, rows: Extent) -> Streets {
+  Streets { columns, rows, open: Set() }
+}
+
+pub spec fn Streets.allows(self, a: Lane, b: Lane) -> Bool {
+  @open.has(a.stretch()) and @open.has(b.stretch()) and is_straight_or_right(a, b)
+}
+
+// Whether the van can drive these lanes, one after another.
+pub spec fn Streets.is_route(self, lanes: [Lane]) -> Bool {
+  lanes.size > 0 and every i in 1..lanes.size { @allows(lanes[i - 1], lanes[i]) }
+}
+
+pub spec fn Streets.is_route_between(self, lanes: [Lane], first: Lane, last: Lane) -> Bool {
+  @is_route(lanes) and lanes[0] == first and lanes[lanes.size - 1] == last
+}
+
+pub fn Streets.covers(self, stretch: Stretch) -> Bool {
+  stretch.second.column < @columns and stretch.second.row < @rows
+}
+
+pub fn Streets.is_open(self, stretch: Stretch) -> Bool { @open.has(stretch) }
+
+// Opens a closed stretch, or closes an open one.
+pub fn Streets.toggle(edit self, stretch: Stretch) {
+  require @covers(stretch)
+  claim every other: Stretch {
+    @open.has(other) == ((old @open).has(other) != (other == stretch))
+  }
+
+  if @open.has(stretch) { _ = @open.swap_remove(stretch) } else { @open.add(stretch) }
+}
+
+// Every stretch of the grid, open or closed, in reading order.
+pub fn Streets.stretches(self) -> List<Stretch> {
+  var all = List<Stretch>()
+  for row in 0..@rows {
+    for column in 0..@columns {
+      first = Junction { column, row }
+      if column + 1 < @columns {
+        all.push(Stretch { first, second: Junction { column: column + 1, row } })
+      }
+
+      if row + 1 < @rows {
+        all.push(Stretch { first, second: Junction { column, row: row + 1 } })
+      }
+    }
+  }
+
+  all
+}
+
+// The lane that this move leads into, if it's open.
+pub fn Streets.after(self, lane: Lane, move: Move) -> Lane? {
+  claim if result is some(next) and @is_open(lane.stretch()) { @allows(lane, next) }
+
+  next = try lane.after(move)
+  if @is_open(next.stretch()) { next } else { none }
+}
