@@ -31,6 +31,14 @@ pub spec fn Streets.is_route_between(self, lanes: [Lane], first: Lane, last: Lan
   @is_route(lanes) and lanes[0] == first and lanes[lanes.size - 1] == last
 }
 
+// Lanes that a proof talks about, of which there may be any number.
+pub spec data Journey { lanes: List<Lane> }
+
+// Whether there's any way to drive from one lane to the other.
+pub spec fn Streets.connects(self, first: Lane, last: Lane) -> Bool {
+  any journey: Journey { @is_route_between(journey.lanes, first, last) }
+}
+
 pub fn Streets.covers(self, stretch: Stretch) -> Bool {
   stretch.second.column < @columns and stretch.second.row < @rows
 }
@@ -72,4 +80,9 @@ pub fn Streets.after(self, lane: Lane, move: Move) -> Lane? {
 
   next = try lane.after(move)
   if @is_open(next.stretch()) { next } else { none }
+}
+
+pub proof fn route_connects(streets: Streets, journey: Journey, first: Lane, last: Lane) {
+  require streets.is_route_between(journey.lanes, first, last)
+  claim streets.connects(first, last)
 }
