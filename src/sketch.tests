@@ -1,6 +1,7 @@
 // Lets a test write lanes, routes and streets by the names of their junctions.
 import ./grid { Junction, Lane, Stretch }
 import ./streets { Extent, Streets }
+import ./town { Town }
 
 // Reads "A1 B1 B2" as the lanes from A1 to B1 and from B1 to B2.
 pub fn route(names: Str) -> List<Lane> {
@@ -22,4 +23,21 @@ pub fn streets_of(columns: Extent, rows: Extent, roads: Str) -> Streets {
   }
 
   built
+}
+
+// The van circles the first block. Door 1 is on its way, and door 2 is down a dead end. Opening
+// B2-C2 serves both, and then closing C2-C3 leaves no trap.
+//
+//   A1 -- B1 -- C1
+//   |  @  |     |
+//   |  1  |   2 |
+//   A2 -- B2    C2
+//   |           |
+//   A3    B3    C3
+pub fn hamlet() -> Town {
+  Town {
+    streets: streets_of(3, 3, "A1 B1 B2 A2 A1, B1 C1 C2 C3, A2 A3"),
+    depot: lane("A1 B1"),
+    doors: [lane("B2 A2"), lane("C1 C2")],
+  }
 }

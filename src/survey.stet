@@ -1,0 +1,76 @@
+// Works out which doors of a town are served, and where the van would be trapped.
+import ./grid { Lane, Move }
+import ./reach { Reach }
+import ./town { Town }
+
+pub type Survey { pub readonly town: Town, from_depot: Reach, to_depot: Reach }
+  claim identical(@from_depot.streets, @town.streets)
+    and identical(@to_depot.streets, @town.streets)
+  claim @from_depot.origin == @town.depot and @from_depot.direction is :outbound
+  claim @to_depot.origin == @town.depot and @to_depot.direction is :inbound
+
+// A point of no return: the van can get home from `from`, but not after this move into `into`.
+pub data Trap { from: Lane, move: Move, into: Lane }
+
+pub fn Survey.new(town: Town) -> Survey {
+  claim identical(result.town, town)
+
+  Survey {
+    town,
+    from_depot: Reach(town.streets, town.depot, :outbound),
+    to_depot: Reach(town.streets, town.depot, :inbound),
+  }
+}
+
+pub fn Survey.can_reach(self, lane: Lane) -> Bool {
+  claim result == @town.streets.connects(@town.depot, lane)
+
+  @from_depot.has(lane)
+}
+
+pub fn Survey.can_return_from(self, lane: Lane) -> Bool {
+  claim result == @town.streets.connects(lane, @town.depot)
+
+  @to_depot.has(lane)
+}
+
+pub fn Survey.serves(self, door: Lane) -> Bool {
+  claim result == @town.serves(door)
+
+  @can_reach(door) and @can_return_from(door)
+}
+
+pub fn Survey.serves_every_door(self) -> Bool {
+  claim result == @town.works()
+
+  @town.doors.all(door => @serves(door))
+}
+
+// The lanes on which a door would be served.
+pub fn Survey.served_lanes(self) -> List<Lane> {
+  @from_depot.lanes().filter(lane => @can_return_from(lane))
+}
+
+pub fn Survey.trapped_lanes(self) -> List<Lane> {
+  claim every lane: Lane { result.has(lane) == @town.traps_van_in(lane) }
+
+  @from_depot.lanes().filter(lane => not @can_return_from(lane))
+}
+
+// The ways into the trapped lanes, nearest to the depot first.
+pub fn Survey.traps(self) -> List<Trap> {
+  claim every trap in result {
+    @town.serves(trap.from)
+      and trap.from.after(trap.move) == trap.into
+      and @town.traps_van_in(trap.into)
+  }
+
+  var traps = List<Trap>()
+  for into in @trapped_lanes() {
+    for move in Move.all {
+      if into.before(move) is some(from) and @serves(from) { traps.push(Trap { from, move, into }) }
+    }
+  }
+
+  traps
+}

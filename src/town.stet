@@ -1,0 +1,25 @@
+// A town, and what it means for its doors to be served.
+import ./grid { Lane, Stretch }
+import ./streets { Streets }
+
+// The depot and each door are given by the one lane that has them on the van's right.
+pub data Town { streets: Streets, depot: Lane, doors: List<Lane> }
+
+pub spec fn Town.serves(self, door: Lane) -> Bool {
+  @streets.connects(@depot, door) and @streets.connects(door, @depot)
+}
+
+pub spec fn Town.works(self) -> Bool {
+  every door in @doors { @serves(door) }
+}
+
+pub spec fn Town.traps_van_in(self, lane: Lane) -> Bool {
+  @streets.connects(@depot, lane) and not @streets.connects(lane, @depot)
+}
+
+// The town with each of these stretches opened if it was closed, and closed if it was open.
+pub fn Town.changed(self, changes: [Stretch]) -> Town {
+  var streets = @streets
+  for stretch in changes { streets.toggle(stretch) }
+  Town { streets, depot: @depot, doors: @doors }
+}
