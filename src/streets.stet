@@ -86,3 +86,20 @@ pub proof fn route_connects(streets: Streets, journey: Journey, first: Lane, las
   require streets.is_route_between(journey.lanes, first, last)
   claim streets.connects(first, last)
 }
+
+// One route can be driven after another, with no turn between them.
+pub proof fn connections_join(streets: Streets, a: Lane, b: Lane, c: Lane) {
+  require streets.connects(a, b), streets.connects(b, c)
+  claim streets.connects(a, c)
+
+  prove every first: Journey {
+    every second: Journey {
+      if streets.is_route_between(first.lanes, a, b)
+          and streets.is_route_between(second.lanes, b, c) {
+        streets.connects(a, c)
+      }
+    }
+  } by {
+    route_connects(streets, Journey { lanes: first.lanes + second.lanes[1..] }, a, c)
+  }
+}

@@ -23,3 +23,6 @@ pub fn Town.changed(self, changes: [Stretch]) -> Town {
   for stretch in changes { streets.toggle(stretch) }
   Town { streets, depot: @depot, doors: @doors }
 }
+
+// The number of the door on this lane's right, if there's one. Doors are numbered from 1.
+pub fn Town.door_number(self, lane: Lane) -> Int? { @doors.find(lane).map(index => index + 1) }
