@@ -57,6 +57,14 @@ pub fn Survey.trapped_lanes(self) -> List<Lane> {
   @from_depot.lanes().filter(lane => not @can_return_from(lane))
 }
 
+pub fn Survey.is_trap_free(self) -> Bool {
+  claim result == @town.is_trap_free()
+
+  trapped = @trapped_lanes()
+  prove trapped.is_empty() or @town.traps_van_in(trapped[0])
+  trapped.is_empty()
+}
+
 // The ways into the trapped lanes, nearest to the depot first.
 pub fn Survey.traps(self) -> List<Trap> {
   claim every trap in result {

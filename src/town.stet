@@ -17,6 +17,10 @@ pub spec fn Town.traps_van_in(self, lane: Lane) -> Bool {
   @streets.connects(@depot, lane) and not @streets.connects(lane, @depot)
 }
 
+pub spec fn Town.is_trap_free(self) -> Bool {
+  every lane: Lane { not @traps_van_in(lane) }
+}
+
 // The town with each of these stretches opened if it was closed, and closed if it was open.
 pub fn Town.changed(self, changes: [Stretch]) -> Town {
   var streets = @streets

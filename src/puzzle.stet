@@ -1,0 +1,48 @@
+// A town to repair. No Puzzle can exist without a repair that fits its allowance.
+import ./grid { Stretch }
+import ./survey { Survey }
+import ./town { Town }
+
+// A number of changes of each kind.
+pub data Allowance { openings: Size, closures: Size }
+
+pub type Puzzle {
+  pub readonly town: Town,
+  pub readonly allowance: Allowance,
+  pub readonly repaired: Town,
+}
+  claim not @town.works()
+  claim @repaired.works() and @repaired.is_trap_free()
+  claim is_within(@allowance, @town, @repaired)
+
+// Whether the player may turn one town into the other. Only the net difference counts, and the
+// stretch that the van is parked on has to be open.
+pub spec fn is_within(allowance: Allowance, start: Town, changed: Town) -> Bool {
+  (before, after) = (start.streets, changed.streets)
+  after.open.count(stretch => not before.open.has(stretch)) <= allowance.openings
+    and before.open.count(stretch => not after.open.has(stretch)) <= allowance.closures
+    and after.open.has(start.depot.stretch())
+    and (after.columns, after.rows) == (before.columns, before.rows)
+    and (changed.depot, changed.doors) == (start.depot, start.doors)
+}
+
+// How much of an allowance it takes to turn one town into the other.
+pub fn cost(start: Town, changed: Town) -> Allowance {
+  Allowance {
+    openings: changed.streets.open.count(stretch => not start.streets.is_open(stretch)),
+    closures: start.streets.open.count(stretch => not changed.streets.is_open(stretch)),
+  }
+}
+
+// Returns none unless the town needs repair, and these changes are a perfect one.
+pub fn Puzzle.checked(town: Town, allowance: Allowance, changes: [Stretch]) -> Puzzle? {
+  repaired = town.changed(changes)
+  used = cost(town, repaired)
+  if used.openings > allowance.openings or used.closures > allowance.closures { return none }
+  if not repaired.streets.is_open(town.depot.stretch()) { return none }
+  if Survey(town).serves_every_door() { return none }
+
+  survey = Survey(repaired)
+  if not (survey.serves_every_door() and survey.is_trap_free()) { return none }
+  Puzzle { town, allowance, repaired }
+}

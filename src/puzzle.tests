@@ -1,0 +1,18 @@
+import ./sketch { hamlet, stretch }
+
+const one_of_each = Allowance { openings: 1, closures: 1 }
+
+test "a puzzle needs a repair that serves every door, leaves no trap and fits the allowance" {
+  (opening, closure) = (stretch("B2 C2"), stretch("C2 C3"))
+  expect Puzzle.checked(hamlet(), one_of_each, [opening, closure]) is not none
+  expect Puzzle.checked(hamlet(), one_of_each, [opening]) is none
+  expect Puzzle.checked(hamlet(), one_of_each, [stretch("B1 C1")]) is none
+
+  too_small = each(Allowance { openings: 0, closures: 2 }, Allowance { openings: 2, closures: 0 })
+  expect Puzzle.checked(hamlet(), too_small, [opening, closure]) is none
+}
+
+test "a town that works already isn't a puzzle" {
+  working = hamlet().changed([stretch("B2 C2")])
+  expect Puzzle.checked(working, one_of_each, [stretch("C2 C3")]) is none
+}
