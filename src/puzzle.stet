@@ -11,6 +11,7 @@ pub type Puzzle {
   pub readonly allowance: Allowance,
   pub readonly repaired: Town,
 }
+  claim @town.streets.is_open(@town.depot.stretch())
   claim not @town.works()
   claim @repaired.works() and @repaired.is_trap_free()
   claim is_within(@allowance, @town, @repaired)
@@ -26,6 +27,10 @@ pub spec fn is_within(allowance: Allowance, start: Town, changed: Town) -> Bool 
     and (changed.depot, changed.doors) == (start.depot, start.doors)
 }
 
+pub fn Allowance.covers(self, used: Allowance) -> Bool {
+  used.openings <= @openings and used.closures <= @closures
+}
+
 // How much of an allowance it takes to turn one town into the other.
 pub fn cost(start: Town, changed: Town) -> Allowance {
   Allowance {
@@ -37,9 +42,10 @@ pub fn cost(start: Town, changed: Town) -> Allowance {
 // Returns none unless the town needs repair, and these changes are a perfect one.
 pub fn Puzzle.checked(town: Town, allowance: Allowance, changes: [Stretch]) -> Puzzle? {
   repaired = town.changed(changes)
-  used = cost(town, repaired)
-  if used.openings > allowance.openings or used.closures > allowance.closures { return none }
-  if not repaired.streets.is_open(town.depot.stretch()) { return none }
+  if not allowance.covers(cost(town, repaired)) { return none }
+
+  parking = town.depot.stretch()
+  if not (town.streets.is_open(parking) and repaired.streets.is_open(parking)) { return none }
   if Survey(town).serves_every_door() { return none }
 
   survey = Survey(repaired)

@@ -1,5 +1,6 @@
 // Lets a test write lanes, routes and streets by the names of their junctions.
 import ./grid { Junction, Lane, Stretch }
+import ./puzzle { Allowance, Puzzle }
 import ./streets { Extent, Streets }
 import ./town { Town }
 
@@ -40,4 +41,10 @@ pub fn hamlet() -> Town {
     depot: lane("A1 B1"),
     doors: [lane("B2 A2"), lane("C1 C2")],
   }
+}
+
+pub fn hamlet_puzzle() -> Puzzle {
+  repair = [stretch("B2 C2"), stretch("C2 C3")]
+  Puzzle.checked(hamlet(), Allowance { openings: 1, closures: 1 }, repair)
+    else panic("not a repair")
 }

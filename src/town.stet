@@ -23,6 +23,9 @@ pub spec fn Town.is_trap_free(self) -> Bool {
 
 // The town with each of these stretches opened if it was closed, and closed if it was open.
 pub fn Town.changed(self, changes: [Stretch]) -> Town {
+  claim result.depot == @depot and result.doors == @doors
+  claim result.streets.columns == @streets.columns and result.streets.rows == @streets.rows
+
   var streets = @streets
   for stretch in changes { streets.toggle(stretch) }
   Town { streets, depot: @depot, doors: @doors }
