@@ -1,0 +1,63 @@
+// Reads a line that the player typed.
+import ./grid { Junction, Lane, Stretch }
+import ./roadworks { Change }
+import ./towns { TownNumber }
+
+pub type Command =
+  | change(Change)
+  | undo
+  | restart
+  | map
+  | next_town
+  | town(TownNumber)
+  | help
+  | quit
+
+pub table Mistake | message: Str {
+  unknown         | "That isn't a command. Type help to see them all."
+  bad_stretch     | "Name a stretch by its two neighboring junctions, as in B2 C2."
+  bad_town        | "Give a town's number, from 1 up, as in town 3."
+}
+
+pub const help = """
+  open B2 C2    open the stretch between two neighboring junctions
+  close B2 C2   close it; putting a stretch back as it was refunds the change
+  undo          take back the last change, or all of them with restart
+  map           show the town again
+  next          move on to the next town, or to any with town 7
+  quit          stop playing
+  """
+
+// Case doesn't matter.
+pub fn parse(line: [u8]) -> Command {
+  text = line.utf8() else fail Mistake.unknown
+  lowered = text.lower_ascii()
+  words = lowered.words().list()
+  match words {
+    ["open", ..] => :change(Change { work: :open, stretch: parse_stretch(words[1..]) })
+    ["close", ..] => :change(Change { work: :close, stretch: parse_stretch(words[1..]) })
+    ["undo"] => :undo
+    ["restart"] => :restart
+    ["map"] => :map
+    ["next"] => :next_town
+    ["town", ..] => :town(parse_town(words[1..]))
+    ["help"] | ["?"] => :help
+    ["quit"] | ["exit"] | ["q"] => :quit
+    else => fail Mistake.unknown
+  }
+}
+
+// Accepts "B2 C2", and "B2-C2", which is how stretches are printed.
+fn parse_stretch(words: [Str]) -> Stretch {
+  spaced = words.join(" ").replace("-", " ")
+  junctions = spaced.words().map(name => Junction.parse(name))
+  [some(from), some(to)] = junctions else fail Mistake.bad_stretch
+  lane = Lane.between(from, to) else fail Mistake.bad_stretch
+  lane.stretch()
+}
+
+fn parse_town(words: [Str]) -> TownNumber {
+  [digits] = words else fail Mistake.bad_town
+  number = digits.to_int() else fail Mistake.bad_town
+  TownNumber.of(number) else fail Mistake.bad_town
+}

@@ -1,0 +1,21 @@
+import ./sketch { stretch }
+
+test "a stretch can be named from either end, in either case, with or without a hyphen" {
+  line = each("open B2 C2", "OPEN c2-b2", "  open\tb2 - C2 ")
+  expect parse(line) == :change(Change { work: :open, stretch: stretch("B2 C2") })
+}
+
+test "each mistake is named" {
+  expect parse(
+    each("close", "close B2", "close B2 B2", "close B2 C3", "close A1 B1 C1")
+  ) fails :bad_stretch
+  expect parse(
+    each("town", "town 0", "town -1", "town x", "town 99999999999999999999")
+  ) fails :bad_town
+  expect parse(each("", "fly", "undo twice")) fails :unknown
+  expect parse([0xff]) fails :unknown
+}
+
+test "no line makes the parser panic" (rest: List<u8>) {
+  _ = parse(concat([each("", "open ", "open a1 b", "town "), rest])) catch _ { return }
+}

@@ -1,0 +1,85 @@
+// A game in progress. Each command is answered with the lines to print.
+import ./command { Command }
+import ./directions { door_list }
+import ./map { Marks }
+import ./roadworks { Change, Refusal, Roadworks }
+import ./survey { Survey }
+import ./towns { TownNumber }
+
+pub const welcome = """
+  NO LEFT TURN TOWN
+
+  The van goes straight or turns right. It can't turn left, and it can't reverse.
+  It serves a door only by passing with that door on its right, and then getting
+  home, with the depot on its right too. Change a few streets so that it can
+  serve every door. For a perfect repair, also leave it nowhere to get trapped.
+  """
+
+pub type Game { number: TownNumber, works: Roadworks }
+
+pub fn Game.new(number: TownNumber) -> Game {
+  Game { number, works: Roadworks(towns.generate(number)) }
+}
+
+pub fn Game.play(edit self, order: Command) -> List<Text> {
+  match order {
+    :change(change) => @change(change)
+    :undo => if @works.undo() { @overview() } else { ["There's nothing to undo."] }
+    :restart => @move_to(@number)
+    :map => @overview()
+    :next_town => @move_on()
+    :town(number) => @move_to(number)
+    :help => [command.help]
+    :quit => ["The van goes back in its shed. Goodbye."]
+  }
+}
+
+pub fn Game.overview(self) -> List<Text> {
+  town = @works.town
+  (used, allowed) = (@works.used(), @works.puzzle.allowance)
+  var lines: List<Text> = ["Town {@number}", ""]
+  lines += map.draw(town, Marks { van: town.depot, changes: @works.changed_stretches() })
+  lines += [map.key, ""]
+  lines.push(
+    "Allowance: open {allowed.openings} ({used.openings} used), "
+      + "close {allowed.closures} ({used.closures} used)."
+  )
+  lines.push(door_summary(Survey(town)))
+  lines
+}
+
+fn door_summary(survey: Survey) -> Text {
+  var waiting = List<Int>()
+  for index, door in survey.town.doors {
+    if not survey.serves(door) { waiting.push(index + 1) }
+  }
+
+  if waiting.is_empty() { "Every door is served." } else { "Not served: {door_list(waiting)}." }
+}
+
+fn Game.change(edit self, change: Change) -> List<Text> {
+  @works.apply(change) catch refusal { return [refusal_message(change, refusal)] }
+  @overview()
+}
+
+fn refusal_message(change: Change, refusal: Refusal) -> Text {
+  name = change.stretch.name()
+  match (refusal, change.work) {
+    (:outside_town, _) => "{name} is outside the town."
+    (:already_so, :open) => "{name} is already open."
+    (:already_so, :close) => "{name} is already closed."
+    (:depot_street, _) => "{name} has to stay open, since the van parks there."
+    (:over_allowance, :open) => "You have no openings left. Put one back, or undo."
+    (:over_allowance, :close) => "You have no closures left. Put one back, or undo."
+  }
+}
+
+fn Game.move_on(edit self) -> List<Text> {
+  if @number == Int.max_value() { return ["This is the last town."] }
+  @move_to(@number + 1)
+}
+
+fn Game.move_to(edit self, number: TownNumber) -> List<Text> {
+  self = Game(number)
+  @overview()
+}

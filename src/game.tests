@@ -1,0 +1,30 @@
+import ./sketch { hamlet_puzzle }
+
+// Plays the commands in the sketched hamlet, and returns the answer to the last.
+fn answer(commands: Str) -> Text {
+  var game = Game { number: 1, works: Roadworks(hamlet_puzzle()) }, last = ""
+  for line in commands.split(';') { last = game.play(command.parse(line)).join("\n") }
+  last
+}
+
+test "the overview follows each change and undo" {
+  expect answer("map").ends_with("open 1 (0 used), close 1 (0 used).\nNot served: door 2.")
+  expect answer("close a1 a2").ends_with("close 1 (1 used).\nNot served: doors 1 and 2.")
+  expect answer("open b2 c2").contains("open 1 (1 used), close 1 (0 used).\nEvery door is served.")
+  expect answer("open b2 c2; undo") == answer("map")
+}
+
+test "refusals are explained" {
+  expect answer("undo") == "There's nothing to undo."
+  expect answer("open z1 z2") == "Z1-Z2 is outside the town."
+  expect answer("open a1 a2") == "A1-A2 is already open."
+  expect answer("close b3 b2") == "B2-B3 is already closed."
+  expect answer("close a1 b1") == "A1-B1 has to stay open, since the van parks there."
+  expect answer("open b2 b3; open b2 c2").starts_with("You have no openings left.")
+  expect answer("close a2 a3; close c2 c3").starts_with("You have no closures left.")
+}
+
+test "a new town starts with its whole allowance" {
+  expect answer("open b2 b3; next") == answer("town 2")
+  expect answer("open b2 b3; restart; undo") == "There's nothing to undo."
+}
