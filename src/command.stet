@@ -8,6 +8,7 @@ pub type Command =
   | undo
   | restart
   | map
+  | check
   | next_town
   | town(TownNumber)
   | help
@@ -24,6 +25,7 @@ pub const help = """
   close B2 C2   close it; putting a stretch back as it was refunds the change
   undo          take back the last change, or all of them with restart
   map           show the town again
+  check         try each door from both headings
   next          move on to the next town, or to any with town 7
   quit          stop playing
   """
@@ -39,6 +41,7 @@ pub fn parse(line: [u8]) -> Command {
     ["undo"] => :undo
     ["restart"] => :restart
     ["map"] => :map
+    ["check"] => :check
     ["next"] => :next_town
     ["town", ..] => :town(parse_town(words[1..]))
     ["help"] | ["?"] => :help

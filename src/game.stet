@@ -1,7 +1,7 @@
 // A game in progress. Each command is answered with the lines to print.
 import ./command { Command }
-import ./directions { door_list }
 import ./map { Marks }
+import ./report
 import ./roadworks { Change, Refusal, Roadworks }
 import ./survey { Survey }
 import ./towns { TownNumber }
@@ -27,6 +27,7 @@ pub fn Game.play(edit self, order: Command) -> List<Text> {
     :undo => if @works.undo() { @overview() } else { ["There's nothing to undo."] }
     :restart => @move_to(@number)
     :map => @overview()
+    :check => @check()
     :next_town => @move_on()
     :town(number) => @move_to(number)
     :help => [command.help]
@@ -44,17 +45,13 @@ pub fn Game.overview(self) -> List<Text> {
     "Allowance: open {allowed.openings} ({used.openings} used), "
       + "close {allowed.closures} ({used.closures} used)."
   )
-  lines.push(door_summary(Survey(town)))
+  lines += report.verdict(Survey(town))
   lines
 }
 
-fn door_summary(survey: Survey) -> Text {
-  var waiting = List<Int>()
-  for index, door in survey.town.doors {
-    if not survey.serves(door) { waiting.push(index + 1) }
-  }
-
-  if waiting.is_empty() { "Every door is served." } else { "Not served: {door_list(waiting)}." }
+fn Game.check(self) -> List<Text> {
+  survey = Survey(@works.town)
+  [report.door_table(survey)] + report.verdict(survey)
 }
 
 fn Game.change(edit self, change: Change) -> List<Text> {
