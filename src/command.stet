@@ -9,6 +9,7 @@ pub type Command =
   | restart
   | map
   | check
+  | traps
   | next_town
   | town(TownNumber)
   | help
@@ -26,6 +27,7 @@ pub const help = """
   undo          take back the last change, or all of them with restart
   map           show the town again
   check         try each door from both headings
+  traps         show where the van would become trapped
   next          move on to the next town, or to any with town 7
   quit          stop playing
   """
@@ -42,6 +44,7 @@ pub fn parse(line: [u8]) -> Command {
     ["restart"] => :restart
     ["map"] => :map
     ["check"] => :check
+    ["traps"] => :traps
     ["next"] => :next_town
     ["town", ..] => :town(parse_town(words[1..]))
     ["help"] | ["?"] => :help

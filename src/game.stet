@@ -1,5 +1,6 @@
 // A game in progress. Each command is answered with the lines to print.
 import ./command { Command }
+import ./grid { Lane }
 import ./map { Marks }
 import ./report
 import ./roadworks { Change, Refusal, Roadworks }
@@ -28,6 +29,7 @@ pub fn Game.play(edit self, order: Command) -> List<Text> {
     :restart => @move_to(@number)
     :map => @overview()
     :check => @check()
+    :traps => @traps()
     :next_town => @move_on()
     :town(number) => @move_to(number)
     :help => [command.help]
@@ -39,7 +41,7 @@ pub fn Game.overview(self) -> List<Text> {
   town = @works.town
   (used, allowed) = (@works.used(), @works.puzzle.allowance)
   var lines: List<Text> = ["Town {@number}", ""]
-  lines += map.draw(town, Marks { van: town.depot, changes: @works.changed_stretches() })
+  lines += @draw(van: town.depot, arrows: [])
   lines += [map.key, ""]
   lines.push(
     "Allowance: open {allowed.openings} ({used.openings} used), "
@@ -49,9 +51,18 @@ pub fn Game.overview(self) -> List<Text> {
   lines
 }
 
+fn Game.draw(self, van: Lane, arrows: [Lane]) -> List<Text> {
+  map.draw(@works.town, Marks { van, changes: @works.changed_stretches(), arrows })
+}
+
 fn Game.check(self) -> List<Text> {
   survey = Survey(@works.town)
   [report.door_table(survey)] + report.verdict(survey)
+}
+
+fn Game.traps(self) -> List<Text> {
+  survey = Survey(@works.town)
+  @draw(van: survey.town.depot, arrows: survey.trapped_lanes()) + report.traps(survey)
 }
 
 fn Game.change(edit self, change: Change) -> List<Text> {

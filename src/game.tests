@@ -28,3 +28,5 @@ test "a new town starts with its whole allowance" {
   expect answer("open b2 b3; next") == answer("town 2")
   expect answer("open b2 b3; restart; undo") == "There's nothing to undo."
 }
+
+test "traps are drawn on the map" { expect answer("traps").lines()[1] == " 1  ┌─────►─┬─────>─┐" }

@@ -2,8 +2,10 @@
 import unicode
 import ./directions { describe_route, door_list }
 import ./grid { Lane }
+import ./reach { Reach }
 import ./round { delivery_round }
-import ./survey { Survey }
+import ./streets { Streets }
+import ./survey { Survey, Trap }
 
 // The doors that are still waiting or, once there are none, the delivery round.
 pub fn verdict(survey: Survey) -> List<Text> {
@@ -61,4 +63,35 @@ table outcome(can_reach: Bool, can_return: Bool) -> Str {
   true  | false => "no way home"
   false | true  => "no way there"
   false | false => "cut off both ways"
+}
+
+// Each move that leaves the van with no way home, and what becomes of it.
+pub fn traps(survey: Survey) -> List<Text> {
+  (streets, depot) = (survey.town.streets, survey.town.depot)
+  if streets.moves(depot).is_empty() {
+    return ["The van is stuck at {depot.to.name()} as soon as it leaves the depot."]
+  }
+
+  found = survey.traps()
+  if found.is_empty() {
+    return ["No traps: wherever the van can go, it can get home."]
+  }
+
+  heading: List<Text> = ["There's no way home from the arrows. The van is lost if it:"]
+  heading + found.map(trap => describe_trap(streets, trap))
+}
+
+fn describe_trap(streets: Streets, trap: Trap) -> Text {
+  action = match trap.move {
+    :straight => "goes straight"
+    :right => "turns right"
+  }
+
+  ahead = Reach(streets, trap.into, :outbound).lanes()
+  fate: Text = match ahead.first_where(lane => streets.moves(lane).is_empty()) {
+    some(end) => "it can get stuck at {end.to.name()}, facing {end.heading().name}"
+    none => "it circles forever"
+  }
+
+  "  {action} at {trap.from.to.name()}, coming from {trap.from.from.name()}: {fate}"
 }

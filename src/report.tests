@@ -1,4 +1,5 @@
-import ./sketch { hamlet, stretch }
+import ./sketch { hamlet, lane, streets_of, stretch }
+import ./town { Town }
 
 test "the round is printed only when every door is served" {
   expect verdict(Survey(hamlet())) == ["Not served: door 2."]
@@ -21,4 +22,24 @@ test "each door is checked from both headings" {
     "1     A2-B2   west: there and home        east: cut off both ways   yes",
     "2     C1-C2   south: no way home          north: cut off both ways  NO",
   ]
+}
+
+test "a trap is named by its fatal move, and where that ends" {
+  expect traps(Survey(hamlet()))[1..]
+    == ["  goes straight at B1, coming from A1: it can get stuck at C3, facing south"]
+  expect traps(Survey(hamlet().changed([stretch("B1 C1")])))
+    == ["No traps: wherever the van can go, it can get home."]
+}
+
+test "a loop whose only way out is a left turn is a trap" {
+  town = Town { streets: streets_of(3, 2, "A1 B1 C1 C2 B2 B1"), depot: lane("A1 B1"), doors: [] }
+  expect traps(Survey(town))[1..] == [
+    "  goes straight at B1, coming from A1: it circles forever",
+    "  turns right at B1, coming from A1: it can get stuck at B2, facing south",
+  ]
+}
+
+test "a van that can't leave its own street isn't called safe" {
+  expect traps(Survey(hamlet().changed([stretch("B1 C1"), stretch("B1 B2")])))
+    == ["The van is stuck at B1 as soon as it leaves the depot."]
 }

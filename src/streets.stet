@@ -82,6 +82,11 @@ pub fn Streets.after(self, lane: Lane, move: Move) -> Lane? {
   if @is_open(next.stretch()) { next } else { none }
 }
 
+// What the van can do at the end of this lane.
+pub fn Streets.moves(self, lane: Lane) -> List<Move> {
+  Move.all.filter(move => @after(lane, move) is not none)
+}
+
 pub proof fn route_connects(streets: Streets, journey: Journey, first: Lane, last: Lane) {
   require streets.is_route_between(journey.lanes, first, last)
   claim streets.connects(first, last)
