@@ -1,5 +1,5 @@
 // Reads a line that the player typed.
-import ./grid { Junction, Lane, Stretch }
+import ./grid { Junction, Lane, Move, Stretch }
 import ./roadworks { Change }
 import ./towns { TownNumber }
 
@@ -10,6 +10,8 @@ pub type Command =
   | map
   | check
   | traps
+  | drive(List<Move>)
+  | steer(List<Move>)
   | next_town
   | town(TownNumber)
   | help
@@ -19,6 +21,8 @@ pub table Mistake | message: Str {
   unknown         | "That isn't a command. Type help to see them all."
   bad_stretch     | "Name a stretch by its two neighboring junctions, as in B2 C2."
   bad_town        | "Give a town's number, from 1 up, as in town 3."
+  left_turn       | "The van can't turn left. Three rights will have to do."
+  reversal        | "The van can't reverse. Type drive to start again from the depot."
 }
 
 pub const help = """
@@ -28,6 +32,8 @@ pub const help = """
   map           show the town again
   check         try each door from both headings
   traps         show where the van would become trapped
+  drive s s r   test-drive from the depot, with s for straight and r for right
+  s r           drive on from where the van is
   next          move on to the next town, or to any with town 7
   quit          stop playing
   """
@@ -45,11 +51,13 @@ pub fn parse(line: [u8]) -> Command {
     ["map"] => :map
     ["check"] => :check
     ["traps"] => :traps
+    ["drive", ..] => :drive(parse_moves(words[1..]))
     ["next"] => :next_town
     ["town", ..] => :town(parse_town(words[1..]))
     ["help"] | ["?"] => :help
     ["quit"] | ["exit"] | ["q"] => :quit
-    else => fail Mistake.unknown
+    [] => fail Mistake.unknown
+    else => :steer(parse_moves(words))
   }
 }
 
@@ -66,4 +74,26 @@ fn parse_town(words: [Str]) -> TownNumber {
   [digits] = words else fail Mistake.bad_town
   number = digits.to_int() else fail Mistake.bad_town
   TownNumber.of(number) else fail Mistake.bad_town
+}
+
+// Accepts whole words, and runs of initials such as "ssr".
+fn parse_moves(words: [Str]) -> List<Move> {
+  var moves = List<Move>()
+  for word in words {
+    if Move.from_name(word) is some(move) {
+      moves.push(move)
+    } else if word.bytes.all(letter => letter is 's' | 'r') {
+      for letter in word.bytes {
+        moves.push(if letter == 's' { :straight } else { :right })
+      }
+    } else if word == "left" or word.bytes.all(letter => letter is 's' | 'r' | 'l') {
+      fail Mistake.left_turn
+    } else if word is "back" | "reverse" {
+      fail Mistake.reversal
+    } else {
+      fail Mistake.unknown
+    }
+  }
+
+  moves
 }

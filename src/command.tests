@@ -19,3 +19,11 @@ test "each mistake is named" {
 test "no line makes the parser panic" (rest: List<u8>) {
   _ = parse(concat([each("", "open ", "open a1 b", "town "), rest])) catch _ { return }
 }
+
+test "moves are words or initials, and never left or back" {
+  expect parse("drive") == :drive([])
+  expect parse("drive sr right") == :drive([:straight, :right, :right])
+  expect parse("Straight r") == :steer([:straight, :right])
+  expect parse(each("left", "l", "drive ssl")) fails :left_turn
+  expect parse(each("back", "drive s reverse")) fails :reversal
+}

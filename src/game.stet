@@ -1,7 +1,9 @@
 // A game in progress. Each command is answered with the lines to print.
 import ./command { Command }
-import ./grid { Lane }
+import ./drive { TestDrive }
+import ./grid { Lane, Move }
 import ./map { Marks }
+import ./puzzle { Puzzle }
 import ./report
 import ./roadworks { Change, Refusal, Roadworks }
 import ./survey { Survey }
@@ -16,20 +18,26 @@ pub const welcome = """
   serve every door. For a perfect repair, also leave it nowhere to get trapped.
   """
 
-pub type Game { number: TownNumber, works: Roadworks }
+pub type Game { number: TownNumber, works: Roadworks, trip: TestDrive }
+  // A test drive never outlives the streets that it was driven on.
+  claim identical(@trip.town, @works.town)
 
-pub fn Game.new(number: TownNumber) -> Game {
-  Game { number, works: Roadworks(towns.generate(number)) }
+pub fn Game.new(number: TownNumber) -> Game { Game.of_puzzle(number, towns.generate(number)) }
+
+fn Game.of_puzzle(number: TownNumber, puzzle: Puzzle) -> Game {
+  Game { number, works: Roadworks(puzzle), trip: TestDrive(puzzle.town) }
 }
 
 pub fn Game.play(edit self, order: Command) -> List<Text> {
   match order {
     :change(change) => @change(change)
-    :undo => if @works.undo() { @overview() } else { ["There's nothing to undo."] }
+    :undo => @undo()
     :restart => @move_to(@number)
     :map => @overview()
     :check => @check()
     :traps => @traps()
+    :drive(moves) => @start_drive(moves)
+    :steer(moves) => @steer(moves)
     :next_town => @move_on()
     :town(number) => @move_to(number)
     :help => [command.help]
@@ -65,8 +73,33 @@ fn Game.traps(self) -> List<Text> {
   @draw(van: survey.town.depot, arrows: survey.trapped_lanes()) + report.traps(survey)
 }
 
+fn Game.start_drive(edit self, moves: [Move]) -> List<Text> {
+  @trip = TestDrive(@works.town)
+  @steer(moves)
+}
+
+// Drives on as far as the first move that's blocked.
+fn Game.steer(edit self, moves: [Move]) -> List<Text> {
+  var problem = List<Text>()
+  for index, move in moves {
+    if not @trip.steer(move) {
+      problem.push("It stopped at move {index + 1}, since no open street goes {move.name} here.")
+      break
+    }
+  }
+
+  @draw(van: @trip.van(), arrows: @trip.route) + report.progress(@trip) + problem
+}
+
 fn Game.change(edit self, change: Change) -> List<Text> {
   @works.apply(change) catch refusal { return [refusal_message(change, refusal)] }
+  @trip = TestDrive(@works.town)
+  @overview()
+}
+
+fn Game.undo(edit self) -> List<Text> {
+  if not @works.undo() { return ["There's nothing to undo."] }
+  @trip = TestDrive(@works.town)
   @overview()
 }
 

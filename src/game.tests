@@ -2,7 +2,7 @@ import ./sketch { hamlet_puzzle }
 
 // Plays the commands in the sketched hamlet, and returns the answer to the last.
 fn answer(commands: Str) -> Text {
-  var game = Game { number: 1, works: Roadworks(hamlet_puzzle()) }, last = ""
+  var game = Game.of_puzzle(1, hamlet_puzzle()), last = ""
   for line in commands.split(';') { last = game.play(command.parse(line)).join("\n") }
   last
 }
@@ -30,3 +30,27 @@ test "a new town starts with its whole allowance" {
 }
 
 test "traps are drawn on the map" { expect answer("traps").lines()[1] == " 1  ┌─────►─┬─────>─┐" }
+
+test "a test drive carries on from line to line, until drive starts another" {
+  expect answer("drive r; r; r") == answer("drive s; drive rrr")
+  expect answer("drive").ends_with("The van is at B1, facing east. It can go straight or right.")
+}
+
+test "a door counts on a test drive only once the van is home" {
+  expect answer("drive rrr").contains("calling at door 1")
+    and not answer("drive rrr").contains("served")
+  expect answer("drive rrrr").contains("it has served door 1.")
+  expect answer("drive rrrr sr").contains("it has served door 1.")
+}
+
+test "a test drive says when the van is lost, stuck or blocked" {
+  expect answer("drive s").ends_with("It can go right.\nThere's no way home from here.")
+  expect answer("drive srs").ends_with("stuck at C3, facing south. Type drive to start again.")
+  expect answer("drive rsr")
+    == answer("drive r") + "\nIt stopped at move 2, since no open street goes straight here."
+}
+
+test "a change or an undo puts the van back at the depot" {
+  expect answer("drive s; close b1 c1; r") == answer("close b1 c1; drive r")
+  expect answer("open b2 c2; drive srr; undo; r") == answer("drive r")
+}

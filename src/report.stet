@@ -1,6 +1,7 @@
-// Puts a survey's findings into words.
+// Puts the findings of a survey or a test drive into words.
 import unicode
 import ./directions { describe_route, door_list }
+import ./drive { TestDrive }
 import ./grid { Lane }
 import ./reach { Reach }
 import ./round { delivery_round }
@@ -94,4 +95,25 @@ fn describe_trap(streets: Streets, trap: Trap) -> Text {
   }
 
   "  {action} at {trap.from.to.name()}, coming from {trap.from.from.name()}: {fate}"
+}
+
+// The test drive so far, what it has achieved, and where it can go from here.
+pub fn progress(trip: TestDrive) -> List<Text> {
+  (town, van) = (trip.town, trip.van())
+  var lines = describe_route(town, trip.route)
+  served = trip.served_doors()
+  if not served.is_empty() {
+    lines.push("By getting home, it has served {door_list(served)}.")
+  }
+
+  place = "at {van.to.name()}, facing {van.heading().name}"
+  moves = town.streets.moves(van)
+  if moves.is_empty() {
+    lines.push("The van is stuck {place}. Type drive to start again.")
+    return lines
+  }
+
+  lines.push("The van is {place}. It can go {moves.map(move => move.name).join(" or ")}.")
+  if not Survey(town).can_return_from(van) { lines.push("There's no way home from here.") }
+  lines
 }
