@@ -12,6 +12,7 @@ pub type Command =
   | traps
   | drive(List<Move>)
   | steer(List<Move>)
+  | hint
   | next_town
   | town(TownNumber)
   | help
@@ -34,6 +35,7 @@ pub const help = """
   traps         show where the van would become trapped
   drive s s r   test-drive from the depot, with s for straight and r for right
   s r           drive on from where the van is
+  hint          reveal one step of the surveyor's repair
   next          move on to the next town, or to any with town 7
   quit          stop playing
   """
@@ -52,6 +54,7 @@ pub fn parse(line: [u8]) -> Command {
     ["check"] => :check
     ["traps"] => :traps
     ["drive", ..] => :drive(parse_moves(words[1..]))
+    ["hint"] => :hint
     ["next"] => :next_town
     ["town", ..] => :town(parse_town(words[1..]))
     ["help"] | ["?"] => :help

@@ -38,6 +38,7 @@ pub fn Game.play(edit self, order: Command) -> List<Text> {
     :traps => @traps()
     :drive(moves) => @start_drive(moves)
     :steer(moves) => @steer(moves)
+    :hint => [@hint()]
     :next_town => @move_on()
     :town(number) => @move_to(number)
     :help => [command.help]
@@ -89,6 +90,19 @@ fn Game.steer(edit self, moves: [Move]) -> List<Text> {
   }
 
   @draw(van: @trip.van(), arrows: @trip.route) + report.progress(@trip) + problem
+}
+
+fn Game.hint(self) -> Text {
+  survey = Survey(@works.town)
+  if survey.serves_every_door() and survey.is_trap_free() { return "There's nothing left to mend." }
+
+  step = @works.next_step() else panic("the puzzle's own repair is perfect")
+  advice = "{step.work.name} {step.stretch.name()}"
+  if @works.changed_stretches().has(step.stretch) {
+    return "The surveyor's repair differs from yours. To follow it, {advice} again."
+  }
+
+  "The surveyor would {advice}."
 }
 
 fn Game.change(edit self, change: Change) -> List<Text> {

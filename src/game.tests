@@ -54,3 +54,10 @@ test "a change or an undo puts the van back at the depot" {
   expect answer("drive s; close b1 c1; r") == answer("close b1 c1; drive r")
   expect answer("open b2 c2; drive srr; undo; r") == answer("drive r")
 }
+
+test "hints lead to a perfect repair" {
+  expect answer("hint") == "The surveyor would open B2-C2."
+  expect answer("open b2 b3; hint").ends_with("To follow it, close B2-B3 again.")
+  expect answer("open b2 c2; hint") == "The surveyor would close C2-C3."
+  expect answer("open b2 c2; close c2 c3; hint") == "There's nothing left to mend."
+}

@@ -21,7 +21,7 @@ pub fn verdict(survey: Survey) -> List<Text> {
     if survey.is_trap_free() {
       "A perfect repair: the van can't be trapped anywhere. Type next for a new town."
     } else {
-      "A careless driver could still be trapped. Close off the traps, or type next."
+      "A careless driver could still be trapped. Type traps to see where, or next."
     }
   )
 

@@ -50,6 +50,15 @@ pub fn Roadworks.used(self) -> Allowance { cost(@puzzle.town, @town) }
 // The stretches that aren't as the player found them.
 pub fn Roadworks.changed_stretches(self) -> List<Stretch> { differences(@town, @puzzle.town) }
 
+// The next step toward the puzzle's own repair. The player's other changes are put back first, to
+// free the allowance, and openings come before closures.
+pub fn Roadworks.next_step(self) -> Change? {
+  own = @changed_stretches()
+  stretch = try differences(@town, @puzzle.repaired)
+    .min_by(part => (not own.has(part), @town.streets.is_open(part)))
+  Change { work: if @town.streets.is_open(stretch) { :close } else { :open }, stretch }
+}
+
 fn differences(a: Town, b: Town) -> List<Stretch> {
   a.streets.stretches().filter(stretch => a.streets.is_open(stretch) != b.streets.is_open(stretch))
 }
