@@ -1,0 +1,141 @@
+#!/usr/bin/env python3
+"""Plays the built game through pipes, and judges it by nothing but what it prints.
+
+It reads each town off the map, works out the doors and traps for itself, follows the hints, and
+drives the printed round. With no arguments it plays towns 1 to 30 and the last one. With FIRST and
+LAST it plays that range.
+"""
+import os
+import re
+import signal
+import subprocess
+import sys
+
+STEPS = {"north": (0, -1), "east": (1, 0), "south": (0, 1), "west": (-1, 0)}
+RIGHT_OF = {"north": "east", "east": "south", "south": "west", "west": "north"}
+LAST_TOWN = 2**63 - 1
+
+
+def ahead(junction, heading):
+    return (junction[0] + STEPS[heading][0], junction[1] + STEPS[heading][1])
+
+
+def junction_named(name):
+    return (ord(name[0]) - ord("A"), int(name[1:]) - 1)
+
+
+class Town:
+    """A town as its map shows it. A lane is a junction and the heading that leaves it."""
+
+    def __init__(self, printed):
+        lines = printed.splitlines()
+        top = next(i for i, line in enumerate(lines) if line.startswith("    A "))
+        picture = [line.ljust(100) for line in lines[top:]]
+        rows = sum(bool(re.match(r" \d  ", line)) for line in picture)
+        junctions = {(x, y) for x in range(len(picture[0].split())) for y in range(rows)}
+
+        self.lanes, self.arrows, self.doors = set(), set(), {}
+        for start in junctions:
+            for heading, (dx, dy) in STEPS.items():
+                if ahead(start, heading) not in junctions:
+                    continue
+                x, y = 4 + 8 * start[0] + 4 * dx, 1 + 4 * start[1] + 2 * dy
+                if picture[y][x] in "─│═║":
+                    self.lanes.add((start, heading))
+                if picture[y + dy][x + 2 * dx] in "^>v<":
+                    self.arrows.add((start, heading))
+                side_x, side_y = STEPS[RIGHT_OF[heading]]
+                building = picture[y + side_y][x + 2 * side_x]
+                if building != " ":
+                    self.doors[building] = (start, heading)
+
+        self.depot = self.doors.pop("@")
+        reached = self.reached_from(self.depot)
+        self.trapped = {lane for lane in reached if self.depot not in self.reached_from(lane)}
+        self.waiting = sorted(n for n, door in self.doors.items() if door not in reached - self.trapped)
+
+    def reached_from(self, first):
+        found = [first]
+        for start, heading in found:
+            for onward in (heading, RIGHT_OF[heading]):
+                lane = (ahead(start, heading), onward)
+                if lane in self.lanes and lane not in found:
+                    found.append(lane)
+        return set(found)
+
+
+def drive_round(town, printed):
+    legs = re.findall(r"\d+\. (?:Leave the depot|Turn right at (\w+)) and go (\w+) to (the depot|\w+)(.*)", printed)
+    at, heading = town.depot
+    driven, called = [], []
+    for turn_at, new_heading, goal, calls in legs:
+        if driven:
+            assert junction_named(turn_at) == at and new_heading == RIGHT_OF[heading]
+        else:
+            assert not turn_at and new_heading == heading
+        heading, leg = new_heading, []
+        while at != (ahead(*town.depot) if goal == "the depot" else junction_named(goal)):
+            assert (at, heading) in town.lanes
+            leg.append((at, heading))
+            at = ahead(at, heading)
+        assert leg, "two right turns on the spot are a reversal"
+        for number in re.findall(r"\d+", calls):
+            assert town.doors[number] in leg
+            called.append(number)
+        driven += leg
+
+    assert driven[-1] == town.depot and sorted(called) == sorted(town.doors)
+    assert f"is {len(driven) - 1} stretches long" in printed
+
+
+def judge(overview, ask):
+    town = Town(overview)
+    assert re.findall(r"^(\d+) .* NO$", ask("check"), re.M) == town.waiting
+    assert Town(ask("traps")).arrows == town.trapped
+    if town.waiting:
+        assert re.findall(r"\d+", overview.split("Not served:")[1]) == town.waiting
+    else:
+        drive_round(town, overview)
+    assert ("A perfect repair:" in overview) == (not town.waiting and not town.trapped)
+    return town
+
+
+def play(number):
+    signal.alarm(60)  # An answer that's never flushed would hang both sides.
+    game = subprocess.Popen(
+        [os.environ["PROGRAM"], str(number)], stdin=subprocess.PIPE, stdout=subprocess.PIPE, encoding="utf-8"
+    )
+
+    def ask(line):
+        # A left turn is always refused in one line, which marks the end of the answer.
+        print(f"{line}\nleft", file=game.stdin, flush=True)
+        answer = ""
+        for printed in game.stdout:
+            if printed.startswith("The van can't turn left."):
+                return answer
+            answer += printed
+        raise AssertionError("the game ended early")
+
+    overview = ask("")
+    openings, closures = map(int, re.search(r"open (\d+) .*close (\d+) ", overview).groups())
+    start = town = judge(overview, ask)
+    assert start.waiting
+    for _ in range(openings + closures):
+        if hint := re.search(r"(open|close) \w+-\w+", ask("hint")):
+            town = judge(ask(hint[0]), ask)
+
+    assert not town.waiting and not town.trapped
+    assert (town.depot, town.doors) == (start.depot, start.doors)
+    assert len(town.lanes - start.lanes) <= 2 * openings and len(start.lanes - town.lanes) <= 2 * closures
+    if number == LAST_TOWN:
+        assert "This is the last town." in ask("next")
+        assert "It stopped at move" in ask("drive " + "s" * 1_000_000)
+
+    game.stdin.close()
+    assert game.wait() == 0
+
+
+numbers = range(int(sys.argv[1]), int(sys.argv[2]) + 1) if sys.argv[1:] else [*range(1, 31), LAST_TOWN]
+for number in numbers:
+    print(f"town {number}", flush=True)
+    play(number)
