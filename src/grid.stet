@@ -89,6 +89,9 @@ pub fn Lane.heading(self) -> Heading {
 pub fn Lane.opposite(self) -> Lane { Lane { from: @to, to: @from } }
 
 pub fn Lane.stretch(self) -> Stretch {
+  claim (result.first, result.second) == (@from, @to)
+    or (result.first, result.second) == (@to, @from)
+
   if comes_just_before(@from, @to) { return Stretch { first: @from, second: @to } }
   Stretch { first: @to, second: @from }
 }
