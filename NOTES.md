@@ -24,3 +24,13 @@
 
 - The depot stands on one side of a stretch, as a door does. The van is home only when it has the
   depot on its right, so it can't use the depot to turn around.
+- The depot's own stretch can't be closed. Any other stretch of the grid can be opened or closed.
+- Only the net changes count against the allowance. Hints, checks and test drives are free.
+- A town starts in one piece, with at least one trap, and with every door on an open stretch.
+- The round goes to the nearest waiting door each time. It needn't be the shortest, and may pass the
+  depot on its way.
+- A change or an undo ends the test drive. A line of moves with a left turn or a reversal in it is
+  refused whole, and one that meets a closed stretch is driven as far as that.
+- Hints follow one known repair, so they may tell the player to put back a change that would have
+  led to another.
+- Any town can be played at any time, and nothing is saved.
