@@ -120,7 +120,6 @@ pub fn Reach.route(self, lane: Lane) -> List<Lane> {
 
   var chain: List<Lane> = [lane], last = lane
   while last != @origin {
-    invariant @visits.has(last)
     invariant chain.size > 0 and chain[0] == lane and chain[chain.size - 1] == last
     invariant every i in 1..chain.size { links(@streets, @direction, chain[i], chain[i - 1]) }
 

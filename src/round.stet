@@ -17,6 +17,7 @@ pub fn delivery_round(town: Town) -> List<Lane>? {
 
   var round: List<Lane> = [town.depot], van = town.depot
   loop {
+    // The round so far is a route to the van, which only ever stops where it can get home.
     invariant town.streets.is_route_between(round, town.depot, van)
     invariant van == town.depot or town.doors.has(van)
 

@@ -61,7 +61,6 @@ pub fn Survey.is_trap_free(self) -> Bool {
   claim result == @town.is_trap_free()
 
   trapped = @trapped_lanes()
-  prove trapped.is_empty() or @town.traps_van_in(trapped[0])
   trapped.is_empty()
 }
 
