@@ -4,16 +4,21 @@
 It reads each town off the map, works out the doors and traps for itself, follows the hints, and
 drives the printed round. With no arguments it plays towns 1 to 30 and the last one. With FIRST and
 LAST it plays that range.
+
+towns.txt records those towns, since a number has to give the same town in every version.
 """
 import os
 import re
 import signal
 import subprocess
 import sys
+from pathlib import Path
 
 STEPS = {"north": (0, -1), "east": (1, 0), "south": (0, 1), "west": (-1, 0)}
 RIGHT_OF = {"north": "east", "east": "south", "south": "west", "west": "north"}
 LAST_TOWN = 2**63 - 1
+USUAL_TOWNS = [*range(1, 31), LAST_TOWN]
+RECORDED = dict(line.split(": ") for line in Path(__file__).with_name("towns.txt").read_text().splitlines())
 
 
 def ahead(junction, heading):
@@ -22,6 +27,14 @@ def ahead(junction, heading):
 
 def junction_named(name):
     return (ord(name[0]) - ord("A"), int(name[1:]) - 1)
+
+
+def name_of(junction):
+    return f"{chr(ord('A') + junction[0])}{junction[1] + 1}"
+
+
+def lane_name(lane):
+    return f"{name_of(lane[0])}-{name_of(ahead(*lane))}"
 
 
 class Town:
@@ -34,11 +47,13 @@ class Town:
         rows = sum(bool(re.match(r" \d  ", line)) for line in picture)
         junctions = {(x, y) for x in range(len(picture[0].split())) for y in range(rows)}
 
-        self.lanes, self.arrows, self.doors = set(), set(), {}
-        for start in junctions:
+        self.stretches, self.lanes, self.arrows, self.doors = [], set(), set(), {}
+        for start in sorted(junctions):
             for heading, (dx, dy) in STEPS.items():
                 if ahead(start, heading) not in junctions:
                     continue
+                if heading in ("east", "south"):
+                    self.stretches.append((start, heading))
                 x, y = 4 + 8 * start[0] + 4 * dx, 1 + 4 * start[1] + 2 * dy
                 if picture[y][x] in "─│═║":
                     self.lanes.add((start, heading))
@@ -62,6 +77,12 @@ class Town:
                 if lane in self.lanes and lane not in found:
                     found.append(lane)
         return set(found)
+
+    def summary(self):
+        doors = " ".join(lane_name(door) for _, door in sorted(self.doors.items()))
+        closed = " ".join(lane_name(stretch) for stretch in self.stretches if stretch not in self.lanes)
+        corner = name_of(ahead(*self.stretches[-1]))
+        return f"A1 to {corner}, depot {lane_name(self.depot)}, doors {doors}, closed {closed}"
 
 
 def drive_round(town, printed):
@@ -120,6 +141,10 @@ def play(number):
     openings, closures = map(int, re.search(r"open (\d+) .*close (\d+) ", overview).groups())
     start = town = judge(overview, ask)
     assert start.waiting
+    if number in USUAL_TOWNS:
+        found = f"open {openings}, close {closures}, {start.summary()}"
+        assert found == RECORDED[str(number)], f"this town has changed, and is now {number}: {found}"
+
     for _ in range(openings + closures):
         if hint := re.search(r"(open|close) \w+-\w+", ask("hint")):
             town = judge(ask(hint[0]), ask)
@@ -135,7 +160,7 @@ def play(number):
     assert game.wait() == 0
 
 
-numbers = range(int(sys.argv[1]), int(sys.argv[2]) + 1) if sys.argv[1:] else [*range(1, 31), LAST_TOWN]
+numbers = range(int(sys.argv[1]), int(sys.argv[2]) + 1) if sys.argv[1:] else USUAL_TOWNS
 for number in numbers:
     print(f"town {number}", flush=True)
     play(number)
