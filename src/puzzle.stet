@@ -16,12 +16,17 @@ pub type Puzzle {
   claim @repaired.works() and @repaired.is_trap_free()
   claim is_within(@allowance, @town, @repaired)
 
+// How many stretches are in the first set and not in the second.
+pub spec fn only_in(these: Set<Stretch>, others: Set<Stretch>) -> Int {
+  these.count(stretch => not others.has(stretch))
+}
+
 // Whether the player may turn one town into the other. Only the net difference counts, and the
 // stretch that the van is parked on has to be open.
 pub spec fn is_within(allowance: Allowance, start: Town, changed: Town) -> Bool {
   (before, after) = (start.streets, changed.streets)
-  after.open.count(stretch => not before.open.has(stretch)) <= allowance.openings
-    and before.open.count(stretch => not after.open.has(stretch)) <= allowance.closures
+  only_in(after.open, before.open) <= allowance.openings
+    and only_in(before.open, after.open) <= allowance.closures
     and after.open.has(start.depot.stretch())
     and (after.columns, after.rows) == (before.columns, before.rows)
     and (changed.depot, changed.doors) == (start.depot, start.doors)
@@ -33,6 +38,9 @@ pub fn Allowance.covers(self, used: Allowance) -> Bool {
 
 // How much of an allowance it takes to turn one town into the other.
 pub fn cost(start: Town, changed: Town) -> Allowance {
+  claim result.openings == only_in(changed.streets.open, start.streets.open)
+  claim result.closures == only_in(start.streets.open, changed.streets.open)
+
   Allowance {
     openings: changed.streets.open.count(stretch => not start.streets.is_open(stretch)),
     closures: start.streets.open.count(stretch => not changed.streets.is_open(stretch)),
