@@ -1,8 +1,9 @@
 // The player's changes to a puzzle's town.
 part proofs/roadworks
 
-import ./grid { Stretch }
+import ./grid { Lane, Stretch }
 import ./puzzle { Allowance, Puzzle, cost, is_within, only_in }
+import ./streets { same_streets_connect }
 import ./town { Town }
 
 pub type Roadworks { pub readonly puzzle: Puzzle, pub readonly town: Town, history: List<Town> }
@@ -94,17 +95,36 @@ pub fn Roadworks.used(self) -> Allowance {
 }
 
 // The stretches that aren't as the player found them.
-pub fn Roadworks.changed_stretches(self) -> List<Stretch> { differences(@town, @puzzle.town) }
+pub fn Roadworks.changed_stretches(self) -> List<Stretch> {
+  claim every stretch: Stretch { result.has(stretch) == differs(@town, @puzzle.town, stretch) }
+
+  differences(@town, @puzzle.town)
+}
 
 // The next step toward the puzzle's own repair. The player's other changes are put back first, to
 // free the allowance, and openings come before closures.
 pub fn Roadworks.next_step(self) -> Change? {
+  claim if result is some(step) {
+    @objection(step) is none and differs(@town, @puzzle.repaired, step.stretch)
+  } else {
+    @town.works() and @town.is_trap_free()
+  }
+
   own = @changed_stretches()
-  stretch = try differences(@town, @puzzle.repaired)
-    .min_by(part => (not own.has(part), @town.streets.is_open(part)))
+  left = differences(@town, @puzzle.repaired)
+  proof if left.is_empty() { same_streets_are_perfect(@puzzle.repaired, @town) }
+  stretch = try left.min_by(part => (not own.has(part), @town.streets.is_open(part)))
+  proof if not own.has(stretch) { repair_leaves_room(self, stretch) }
   Change { work: if @town.streets.is_open(stretch) { :close } else { :open }, stretch }
 }
 
+pub spec fn differs(a: Town, b: Town, stretch: Stretch) -> Bool {
+  a.streets.open.has(stretch) != b.streets.open.has(stretch)
+}
+
 fn differences(a: Town, b: Town) -> List<Stretch> {
+  proved require (a.streets.columns, a.streets.rows) == (b.streets.columns, b.streets.rows)
+  claim every stretch: Stretch { result.has(stretch) == differs(a, b, stretch) }
+
   a.streets.stretches().filter(stretch => a.streets.is_open(stretch) != b.streets.is_open(stretch))
 }

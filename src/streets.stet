@@ -57,9 +57,22 @@ pub fn Streets.toggle(edit self, stretch: Stretch) {
 
 // Every stretch of the grid, open or closed, in reading order.
 pub fn Streets.stretches(self) -> List<Stretch> {
+  claim every stretch: Stretch { result.has(stretch) == @covers(stretch) }
+
   var all = List<Stretch>()
   for row in 0..@rows {
+    invariant every stretch: Stretch {
+      all.has(stretch) == (@covers(stretch) and stretch.first.row < row)
+    }
+
     for column in 0..@columns {
+      invariant every stretch: Stretch {
+        all.has(stretch)
+          == (@covers(stretch)
+            and (stretch.first.row < row
+              or (stretch.first.row == row and stretch.first.column < column)))
+      }
+
       first = Junction { column, row }
       if column + 1 < @columns {
         all.push(Stretch { first, second: Junction { column: column + 1, row } })
@@ -106,5 +119,17 @@ pub proof fn connections_join(streets: Streets, a: Lane, b: Lane, c: Lane) {
     }
   } by {
     route_connects(streets, Journey { lanes: first.lanes + second.lanes[1..] }, a, c)
+  }
+}
+
+// Where the van can go doesn't depend on the order in which the stretches were opened.
+pub proof fn same_streets_connect(a: Streets, b: Streets, first: Lane, last: Lane) {
+  require every stretch: Stretch { a.open.has(stretch) == b.open.has(stretch) }
+  claim if a.connects(first, last) { b.connects(first, last) }
+
+  prove every journey: Journey {
+    if a.is_route_between(journey.lanes, first, last) { b.connects(first, last) }
+  } by {
+    route_connects(b, journey, first, last)
   }
 }

@@ -2,12 +2,13 @@
 """Plays the built game through pipes, and judges it by nothing but what it prints.
 
 It reads each town off the map, works out the doors and traps for itself, follows the hints, and
-drives the printed round. With no arguments it plays towns 1 to 30 and the last one. With FIRST and
-LAST it plays that range.
+drives the printed round. Then it makes changes of its own, and follows the hints again. With no
+arguments it plays towns 1 to 30 and the last one. With FIRST and LAST it plays that range.
 
 towns.txt records those towns, since a number has to give the same town in every version.
 """
 import os
+import random
 import re
 import signal
 import subprocess
@@ -23,6 +24,10 @@ RECORDED = dict(line.split(": ") for line in Path(__file__).with_name("towns.txt
 
 def ahead(junction, heading):
     return (junction[0] + STEPS[heading][0], junction[1] + STEPS[heading][1])
+
+
+def after(lane, move):
+    return (ahead(*lane), lane[1] if move == "s" else RIGHT_OF[lane[1]])
 
 
 def junction_named(name):
@@ -64,23 +69,24 @@ class Town:
                 if building != " ":
                     self.doors[building] = (start, heading)
 
+        self.open = self.lanes.intersection(self.stretches)
+        self.next_lanes = {lane: {after(lane, "s"), after(lane, "r")} & self.lanes for lane in self.lanes}
         self.depot = self.doors.pop("@")
         reached = self.reached_from(self.depot)
         self.trapped = {lane for lane in reached if self.depot not in self.reached_from(lane)}
         self.waiting = sorted(n for n, door in self.doors.items() if door not in reached - self.trapped)
 
     def reached_from(self, first):
-        found = [first]
-        for start, heading in found:
-            for onward in (heading, RIGHT_OF[heading]):
-                lane = (ahead(start, heading), onward)
-                if lane in self.lanes and lane not in found:
-                    found.append(lane)
-        return set(found)
+        found, waiting = {first}, [first]
+        while waiting:
+            onward = self.next_lanes[waiting.pop()]
+            waiting += onward - found
+            found |= onward
+        return found
 
     def summary(self):
         doors = " ".join(lane_name(door) for _, door in sorted(self.doors.items()))
-        closed = " ".join(lane_name(stretch) for stretch in self.stretches if stretch not in self.lanes)
+        closed = " ".join(lane_name(stretch) for stretch in self.stretches if stretch not in self.open)
         corner = name_of(ahead(*self.stretches[-1]))
         return f"A1 to {corner}, depot {lane_name(self.depot)}, doors {doors}, closed {closed}"
 
@@ -121,6 +127,54 @@ def judge(overview, ask):
     return town
 
 
+def meddle(start, openings, closures, rng, ask):
+    """Opens, closes and undoes at random, and stops when the whole allowance is spent."""
+    town, history, turns = start, [], 0
+    while turns < 40 or (len(town.open - start.open), len(start.open - town.open)) != (openings, closures):
+        turns += 1
+        if rng.random() < 0.1:
+            answer = ask("undo")
+            if history:
+                town = judge(answer, ask)
+                assert town.open == history.pop()
+            else:
+                assert answer == "There's nothing to undo."
+            continue
+
+        changed = sorted(town.open ^ start.open)
+        stretch = rng.choice(changed if changed and rng.random() < 0.1 else start.stretches)
+        is_opening = (stretch in town.open) == (rng.random() < 0.1)
+        wanted = town.open | {stretch} if is_opening else town.open - {stretch}
+        answer = ask(f"{'open' if is_opening else 'close'} {lane_name(stretch)}")
+        if wanted == town.open:
+            assert answer == f"{lane_name(stretch)} is already {'open' if is_opening else 'closed'}."
+        elif {stretch[0], ahead(*stretch)} == {start.depot[0], ahead(*start.depot)}:
+            assert answer.startswith(f"{lane_name(stretch)} has to stay open")
+        elif len(wanted - start.open) > openings:
+            assert answer.startswith("You have no openings left.")
+        elif len(start.open - wanted) > closures:
+            assert answer.startswith("You have no closures left.")
+        else:
+            history.append(town.open)
+            town = judge(answer, ask)
+            assert town.open == wanted
+            opened, closed = len(wanted - start.open), len(start.open - wanted)
+            assert f"open {openings} ({opened} used), close {closures} ({closed} used)." in answer
+    return town
+
+
+def follow_hints(start, town, openings, closures, ask):
+    """At worst, each of the player's changes is put back, and then the whole allowance is spent."""
+    for _ in range(len(town.open ^ start.open) + openings + closures):
+        if hint := re.search(r"(open|close) \w+-\w+", ask("hint")):
+            town = judge(ask(hint[0]), ask)
+
+    assert not town.waiting and not town.trapped
+    assert ask("hint") == "There's nothing left to mend."
+    assert (town.depot, town.doors) == (start.depot, start.doors)
+    assert len(town.open - start.open) <= openings and len(start.open - town.open) <= closures
+
+
 def play(number):
     signal.alarm(60)  # An answer that's never flushed would hang both sides.
     game = subprocess.Popen(
@@ -133,25 +187,26 @@ def play(number):
         answer = ""
         for printed in game.stdout:
             if printed.startswith("The van can't turn left."):
-                return answer
+                return answer.strip("\n")
             answer += printed
         raise AssertionError("the game ended early")
 
     overview = ask("")
     openings, closures = map(int, re.search(r"open (\d+) .*close (\d+) ", overview).groups())
-    start = town = judge(overview, ask)
+    start = judge(overview, ask)
     assert start.waiting
     if number in USUAL_TOWNS:
         found = f"open {openings}, close {closures}, {start.summary()}"
         assert found == RECORDED[str(number)], f"this town has changed, and is now {number}: {found}"
 
+    follow_hints(start, start, openings, closures, ask)
     for _ in range(openings + closures):
-        if hint := re.search(r"(open|close) \w+-\w+", ask("hint")):
-            town = judge(ask(hint[0]), ask)
+        ask("undo")
+    assert overview.endswith(ask("map"))
 
-    assert not town.waiting and not town.trapped
-    assert (town.depot, town.doors) == (start.depot, start.doors)
-    assert len(town.lanes - start.lanes) <= 2 * openings and len(start.lanes - town.lanes) <= 2 * closures
+    town = meddle(start, openings, closures, random.Random(number), ask)
+    follow_hints(start, town, openings, closures, ask)
+
     if number == LAST_TOWN:
         assert "This is the last town." in ask("next")
         assert "It stopped at move" in ask("drive " + "s" * 1_000_000)
