@@ -1,6 +1,7 @@
 // A test drive, on which the player steers.
-import ./grid { Lane, Move }
-import ./town { Town }
+import ./grid { Lane, Move, is_move }
+import ./streets { Journey }
+import ./town { Town, loop_serves }
 
 pub type TestDrive { pub readonly town: Town, pub readonly route: List<Lane> }
   claim @town.streets.is_route(@route) and @route[0] == @town.depot
@@ -8,6 +9,7 @@ pub type TestDrive { pub readonly town: Town, pub readonly route: List<Lane> }
 
 pub fn TestDrive.new(town: Town) -> TestDrive {
   require town.streets.is_open(town.depot.stretch())
+  claim identical(result.town, town) and result.route == [town.depot]
 
   TestDrive { town, route: [town.depot] }
 }
@@ -17,20 +19,51 @@ pub fn TestDrive.van(self) -> Lane { @route[@route.size - 1] }
 
 // Returns false if no open street goes that way.
 pub fn TestDrive.steer(edit self, move: Move) -> Bool {
+  claim result == @town.streets.can_make((old self).van(), move)
   claim result or identical(self, old self)
+  claim if result {
+    @route == old @route + [@van()] and is_move((old self).van(), move, @van())
+  }
+
+  claim identical(@town, old @town)
 
   next = @town.streets.after(@van(), move) else return false
   @route.push(next)
   true
 }
 
+pub spec fn TestDrive.got_home_from(self, lane: Lane) -> Bool {
+  any home in 0..@route.size { @route[home] == @town.depot and @route[..home].has(lane) }
+}
+
 // The numbers of the doors that the van has passed on its right, and got home from.
 pub fn TestDrive.served_doors(self) -> List<Int> {
+  claim every number: Int {
+    result.has(number)
+      == (1 <= number <= @town.doors.size and @got_home_from(@town.doors[number - 1]))
+  }
+
+  // A test drive never disagrees with a survey by calling a door served.
+  claim every number in result {
+    1 <= number <= @town.doors.size and @town.serves(@town.doors[number - 1])
+  }
+
   last_home =
     @route.find_last_where(lane => lane == @town.depot) else panic("it starts at the depot")
   var numbers = List<Int>()
   for index, door in @town.doors {
-    if @route[..last_home].has(door) { numbers.push(index + 1) }
+    invariant every number: Int {
+      numbers.has(number) == (1 <= number <= index and @got_home_from(@town.doors[number - 1]))
+    }
+
+    invariant every number in numbers {
+      1 <= number <= index and @town.serves(@town.doors[number - 1])
+    }
+
+    if @route[..last_home].has(door) {
+      proof loop_serves(@town, Journey { lanes: @route[..=last_home] }, door)
+      numbers.push(index + 1)
+    }
   }
 
   numbers

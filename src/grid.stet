@@ -30,11 +30,20 @@ fn are_neighbors(a: Junction, b: Junction) -> Bool {
   comes_just_before(a, b) or comes_just_before(b, a)
 }
 
-// The rule of the road, in coordinates alone, so that it shares nothing with the tables below.
-pub spec fn is_straight_or_right(a: Lane, b: Lane) -> Bool {
+// Whether this move takes the van from one lane into the other. It's in coordinates alone, so that
+// it shares nothing with the tables below.
+pub spec fn is_move(a: Lane, move: Move, b: Lane) -> Bool {
   (east, south) = (a.to.column - a.from.column, a.to.row - a.from.row)
   onward = (b.to.column - b.from.column, b.to.row - b.from.row)
-  a.to == b.from and (onward == (east, south) or onward == (-south, east))
+  a.to == b.from and match move {
+    :straight => onward == (east, south)
+    :right => onward == (-south, east)
+  }
+}
+
+// The rule of the road.
+pub spec fn is_straight_or_right(a: Lane, b: Lane) -> Bool {
+  is_move(a, :straight, b) or is_move(a, :right, b)
 }
 
 table heading_after(heading: Heading, move: Move) -> Heading {
@@ -99,6 +108,7 @@ pub fn Lane.stretch(self) -> Stretch {
 // The lane that this move leads into.
 pub fn Lane.after(self, move: Move) -> Lane? {
   claim if result is some(next) { is_straight_or_right(self, next) }
+  claim every next: Lane { (result == next) == is_move(self, move, next) }
 
   Lane.leaving(@to, heading_after(@heading(), move))
 }
@@ -106,6 +116,7 @@ pub fn Lane.after(self, move: Move) -> Lane? {
 // The lane from which this move leads here.
 pub fn Lane.before(self, move: Move) -> Lane? {
   claim if result is some(previous) { is_straight_or_right(previous, self) }
+  claim every previous: Lane { (result == previous) == is_move(previous, move, self) }
 
   // A van that has just turned right came out of the street that's now on its right.
   side = match move {

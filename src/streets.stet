@@ -1,5 +1,5 @@
 // Which stretches of a grid are open, and so where the van may drive.
-import ./grid { Junction, Lane, Move, Stretch, is_straight_or_right }
+import ./grid { Junction, Lane, Move, Stretch, is_move, is_straight_or_right }
 
 // A number of junctions along one side of the grid.
 pub type Extent = Int where 1 <= it <= 26
@@ -20,6 +20,11 @@ pub fn Streets.new(columns: Extent, rows: Extent) -> Streets {
 
 pub spec fn Streets.allows(self, a: Lane, b: Lane) -> Bool {
   @open.has(a.stretch()) and @open.has(b.stretch()) and is_straight_or_right(a, b)
+}
+
+// Whether an open street goes this way from the end of this lane.
+pub spec fn Streets.can_make(self, lane: Lane, move: Move) -> Bool {
+  any next: Lane { is_move(lane, move, next) and @open.has(next.stretch()) }
 }
 
 // Whether the van can drive these lanes, one after another.
@@ -90,6 +95,9 @@ pub fn Streets.stretches(self) -> List<Stretch> {
 // The lane that this move leads into, if it's open.
 pub fn Streets.after(self, lane: Lane, move: Move) -> Lane? {
   claim if result is some(next) and @is_open(lane.stretch()) { @allows(lane, next) }
+  claim every next: Lane {
+    (result == next) == (is_move(lane, move, next) and @open.has(next.stretch()))
+  }
 
   next = try lane.after(move)
   if @is_open(next.stretch()) { next } else { none }
@@ -97,6 +105,8 @@ pub fn Streets.after(self, lane: Lane, move: Move) -> Lane? {
 
 // What the van can do at the end of this lane.
 pub fn Streets.moves(self, lane: Lane) -> List<Move> {
+  claim every move: Move { result.has(move) == @can_make(lane, move) }
+
   Move.all.filter(move => @after(lane, move) is not none)
 }
 

@@ -1,6 +1,6 @@
 // A town, and what it means for its doors to be served.
 import ./grid { Lane, Stretch }
-import ./streets { Streets }
+import ./streets { Journey, Streets, route_connects }
 
 // The depot and each door are given by the one lane that has them on the van's right.
 pub data Town { streets: Streets, depot: Lane, doors: List<Lane> }
@@ -33,3 +33,15 @@ pub fn Town.changed(self, changes: [Stretch]) -> Town {
 
 // The number of the door on this lane's right, if there's one. Doors are numbered from 1.
 pub fn Town.door_number(self, lane: Lane) -> Int? { @doors.find(lane).map(index => index + 1) }
+
+// A route from the depot back to the depot serves every door that it passes.
+pub proof fn loop_serves(town: Town, journey: Journey, door: Lane) {
+  require town.streets.is_route_between(journey.lanes, town.depot, town.depot)
+  require journey.lanes.has(door)
+  claim town.serves(door)
+
+  if journey.lanes.find(door) is some(at) {
+    route_connects(town.streets, Journey { lanes: journey.lanes[..=at] }, town.depot, door)
+    route_connects(town.streets, Journey { lanes: journey.lanes[at..] }, door, town.depot)
+  }
+}
