@@ -1,6 +1,9 @@
 // Works out which doors of a town are served, and where the van would be trapped.
-import ./grid { Lane, Move }
+part proofs/survey
+
+import ./grid { Lane, Move, is_move }
 import ./reach { Reach }
+import ./streets { Journey, route_connects }
 import ./town { Town }
 
 pub type Survey { pub readonly town: Town, from_depot: Reach, to_depot: Reach }
@@ -11,6 +14,10 @@ pub type Survey { pub readonly town: Town, from_depot: Reach, to_depot: Reach }
 
 // A point of no return: the van can get home from `from`, but not after this move into `into`.
 pub data Trap { from: Lane, move: Move, into: Lane }
+
+pub spec fn Trap.is_in(self, town: Town) -> Bool {
+  town.serves(@from) and is_move(@from, @move, @into) and town.traps_van_in(@into)
+}
 
 pub fn Survey.new(town: Town) -> Survey {
   claim identical(result.town, town)
@@ -48,6 +55,8 @@ pub fn Survey.serves_every_door(self) -> Bool {
 
 // The lanes on which a door would be served.
 pub fn Survey.served_lanes(self) -> List<Lane> {
+  claim every lane: Lane { result.has(lane) == @town.serves(lane) }
+
   @from_depot.lanes().filter(lane => @can_return_from(lane))
 }
 
@@ -72,12 +81,26 @@ pub fn Survey.traps(self) -> List<Trap> {
       and @town.traps_van_in(trap.into)
   }
 
+  claim every trap: Trap { result.has(trap) == trap.is_in(@town) }
+
+  // The player is told that there are no traps if the list is empty.
+  claim result.is_empty() == @town.is_trap_free()
+
+  trapped = @trapped_lanes()
   var traps = List<Trap>()
-  for into in @trapped_lanes() {
+  for index, into in trapped {
+    invariant every trap: Trap {
+      traps.has(trap)
+        == (trapped[..index].has(trap.into)
+          and @town.serves(trap.from)
+          and is_move(trap.from, trap.move, trap.into))
+    }
+
     for move in Move.all {
       if into.before(move) is some(from) and @serves(from) { traps.push(Trap { from, move, into }) }
     }
   }
 
+  proof if traps.is_empty() { no_way_in_means_no_trap(@town) }
   traps
 }
