@@ -90,6 +90,8 @@ pub fn Lane.leaving(from: Junction, heading: Heading) -> Lane? {
 }
 
 pub fn Lane.heading(self) -> Heading {
+  claim @to.column == @from.column + result.east_step and @to.row == @from.row + result.south_step
+
   if @to.row < @from.row { return :north }
   if @to.row > @from.row { return :south }
   if @to.column > @from.column { :east } else { :west }
@@ -142,4 +144,9 @@ pub proof fn never_left_or_back(a: Lane, b: Lane) {
     | (:west, :south)
     | (:south, :east)
     | (:east, :north)
+}
+
+// No two junctions share a name, and the player can type any name that's printed.
+pub proof fn name_reads_back(junction: Junction) {
+  claim Junction.parse(junction.name()) == junction
 }

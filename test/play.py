@@ -1,9 +1,10 @@
 #!/usr/bin/env python3
 """Plays the built game through pipes, and judges it by nothing but what it prints.
 
-It reads each town off the map, works out the doors and traps for itself, follows the hints, and
-drives the printed round. Then it makes changes of its own, and follows the hints again. With no
-arguments it plays towns 1 to 30 and the last one. With FIRST and LAST it plays that range.
+It reads each town off the map, works out the doors and traps for itself, takes test drives, follows
+the hints, and drives the printed round. Then it makes changes of its own, and follows the hints
+again. With no arguments it plays towns 1 to 30 and the last one. With FIRST and LAST it plays that
+range.
 
 towns.txt records those towns, since a number has to give the same town in every version.
 """
@@ -91,7 +92,8 @@ class Town:
         return f"A1 to {corner}, depot {lane_name(self.depot)}, doors {doors}, closed {closed}"
 
 
-def drive_round(town, printed):
+def follow_directions(town, printed):
+    """Returns the lanes that a driver would take by obeying the numbered lines."""
     legs = re.findall(r"\d+\. (?:Leave the depot|Turn right at (\w+)) and go (\w+) to (the depot|\w+)(.*)", printed)
     at, heading = town.depot
     driven, called = [], []
@@ -111,8 +113,42 @@ def drive_round(town, printed):
             called.append(number)
         driven += leg
 
-    assert driven[-1] == town.depot and sorted(called) == sorted(town.doors)
+    assert sorted(called) == sorted(number for number, door in town.doors.items() if door in driven)
+    return driven
+
+
+def drive_round(town, printed):
+    driven = follow_directions(town, printed)
+    assert driven[-1] == town.depot and all(door in driven for door in town.doors.values())
     assert f"is {len(driven) - 1} stretches long" in printed
+
+
+def drive_at_random(town, rng, ask):
+    """Steers at random, mostly where the van can get home, and ends with a move that may be blocked."""
+    route, moves = [town.depot], ""
+    for _ in range(rng.randrange(80)):
+        if safe := [move for move in "sr" if after(route[-1], move) in town.lanes - town.trapped]:
+            moves += rng.choice(safe)
+            route.append(after(route[-1], moves[-1]))
+
+    moves += rng.choice("sr")
+    is_blocked = after(route[-1], moves[-1]) not in town.lanes
+    if not is_blocked:
+        route.append(after(route[-1], moves[-1]))
+
+    printed = ask(f"drive {moves}")
+    assert follow_directions(town, printed) == route
+    assert (f"It stopped at move {len(moves)}," in printed) == is_blocked
+
+    last_home = max(i for i, lane in enumerate(route) if lane == town.depot)
+    served = sorted(number for number, door in town.doors.items() if door in route[:last_home])
+    assert re.findall(r"\d+", "".join(re.findall(r"it has served .*", printed))) == served
+
+    van = route[-1]
+    options = " or ".join(move for move in ("straight", "right") if after(van, move[0]) in town.lanes)
+    place = f"at {name_of(ahead(*van))}, facing {van[1]}."
+    assert (f"The van is {place} It can go {options}." if options else f"The van is stuck {place}") in printed
+    assert ("There's no way home from here." in printed) == (options != "" and van in town.trapped)
 
 
 def judge(overview, ask):
@@ -199,12 +235,17 @@ def play(number):
         found = f"open {openings}, close {closures}, {start.summary()}"
         assert found == RECORDED[str(number)], f"this town has changed, and is now {number}: {found}"
 
+    rng = random.Random(number)
+    for _ in range(5):
+        drive_at_random(start, rng, ask)
+
     follow_hints(start, start, openings, closures, ask)
     for _ in range(openings + closures):
         ask("undo")
     assert overview.endswith(ask("map"))
 
-    town = meddle(start, openings, closures, random.Random(number), ask)
+    town = meddle(start, openings, closures, rng, ask)
+    drive_at_random(town, rng, ask)
     follow_hints(start, town, openings, closures, ask)
 
     if number == LAST_TOWN:
