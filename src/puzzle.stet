@@ -13,6 +13,8 @@ pub type Puzzle {
 }
   claim @town.streets.is_open(@town.depot.stretch())
   claim not @town.works()
+  // Directions call at one door on each lane, so a second one there would be left out.
+  claim every index, door in @town.doors { @town.door_number(door) == index + 1 }
   claim @repaired.works() and @repaired.is_trap_free()
   claim is_within(@allowance, @town, @repaired)
 
@@ -47,8 +49,17 @@ pub fn cost(start: Town, changed: Town) -> Allowance {
   }
 }
 
-// Returns none unless the town needs repair, and these changes are a perfect one.
+// Returns none unless the town needs repair, and these changes are a perfect one. Each door also
+// needs a lane of its own.
 pub fn Puzzle.checked(town: Town, allowance: Allowance, changes: [Stretch]) -> Puzzle? {
+  claim if result is some(puzzle) {
+    identical(puzzle.town, town) and puzzle.allowance == allowance
+  }
+
+  for index, door in town.doors {
+    if town.door_number(door) != index + 1 { return none }
+  }
+
   repaired = town.changed(changes)
   if not allowance.covers(cost(town, repaired)) { return none }
 

@@ -16,3 +16,9 @@ test "a town that works already isn't a puzzle" {
   working = hamlet().changed([stretch("B2 C2")])
   expect Puzzle.checked(working, one_of_each, [stretch("C2 C3")]) is none
 }
+
+test "two doors can't share a lane" {
+  town = hamlet()
+  crowded = Town { ..town, doors: town.doors + [town.doors[0]] }
+  expect Puzzle.checked(crowded, one_of_each, [stretch("B2 C2"), stretch("C2 C3")]) is none
+}

@@ -10,6 +10,19 @@ import ./survey { Survey, Trap }
 
 // The doors that are still waiting or, once there are none, the delivery round.
 pub fn verdict(survey: Survey) -> List<Text> {
+  claim if survey.town.works() {
+    result.size > 0 and result[0].starts_with("Every door is served.")
+  } else {
+    result == ["Not served: {door_list(waiting_doors(survey))}."]
+  }
+
+  claim if delivery_round(survey.town) returns some(round) {
+    result.size >= 2 and result[1..result.size - 1] == describe_route(survey.town, round)
+  }
+
+  claim result[result.size - 1].starts_with("A perfect repair")
+    == (survey.town.works() and survey.town.is_trap_free())
+
   town = survey.town
   round = delivery_round(town) else return ["Not served: {door_list(waiting_doors(survey))}."]
 
@@ -29,8 +42,19 @@ pub fn verdict(survey: Survey) -> List<Text> {
 }
 
 fn waiting_doors(survey: Survey) -> List<Int> {
+  claim every number: Int {
+    result.has(number)
+      == (1 <= number <= survey.town.doors.size
+        and not survey.town.serves(survey.town.doors[number - 1]))
+  }
+
   var numbers = List<Int>()
   for index, door in survey.town.doors {
+    invariant every number: Int {
+      numbers.has(number)
+        == (1 <= number <= index and not survey.town.serves(survey.town.doors[number - 1]))
+    }
+
     if not survey.serves(door) { numbers.push(index + 1) }
   }
 
@@ -99,6 +123,8 @@ fn describe_trap(streets: Streets, trap: Trap) -> Text {
 
 // The test drive so far, what it has achieved, and where it can go from here.
 pub fn progress(trip: TestDrive) -> List<Text> {
+  claim describe_route(trip.town, trip.route).is_prefix_of(result)
+
   (town, van) = (trip.town, trip.van())
   var lines = describe_route(town, trip.route)
   served = trip.served_doors()

@@ -18,6 +18,7 @@ test "a town of each level is found, and takes every opening that it allows" {
   town = puzzle.town
   expect Set.of(town.doors).size == level_of(number).doors and not town.doors.has(town.depot)
   expect on_open_streets(town, town.doors) == town.doors and cut_off_junctions(town) == 0
+  expect not Survey(town).is_trap_free()
 
   shortcuts = combinations(closed_stretches(town), puzzle.allowance.openings - 1)
   expect not shortcuts.any(openings => repairs(town, openings))

@@ -18,6 +18,12 @@ from pathlib import Path
 
 STEPS = {"north": (0, -1), "east": (1, 0), "south": (0, 1), "west": (-1, 0)}
 RIGHT_OF = {"north": "east", "east": "south", "south": "west", "west": "north"}
+OUTCOMES = {
+    (True, True): "there and home",
+    (True, False): "no way home",
+    (False, True): "no way there",
+    (False, False): "cut off both ways",
+}
 LAST_TOWN = 2**63 - 1
 USUAL_TOWNS = [*range(1, 31), LAST_TOWN]
 RECORDED = dict(line.split(": ") for line in Path(__file__).with_name("towns.txt").read_text().splitlines())
@@ -73,7 +79,7 @@ class Town:
         self.open = self.lanes.intersection(self.stretches)
         self.next_lanes = {lane: {after(lane, "s"), after(lane, "r")} & self.lanes for lane in self.lanes}
         self.depot = self.doors.pop("@")
-        reached = self.reached_from(self.depot)
+        self.reached = reached = self.reached_from(self.depot)
         self.trapped = {lane for lane in reached if self.depot not in self.reached_from(lane)}
         self.waiting = sorted(n for n, door in self.doors.items() if door not in reached - self.trapped)
 
@@ -151,10 +157,41 @@ def drive_at_random(town, rng, ask):
     assert ("There's no way home from here." in printed) == (options != "" and van in town.trapped)
 
 
+def judge_doors(town, printed):
+    def passing(lane):
+        gets_home = lane in town.lanes and town.depot in town.reached_from(lane)
+        return f"{lane[1]}: {OUTCOMES[lane in town.reached, gets_home]}"
+
+    rows = [re.split("  +", row) for row in printed.splitlines() if row[:1].isdigit()]
+    assert len(rows) == len(town.doors)
+    for row, (number, door) in zip(rows, sorted(town.doors.items())):
+        street = "-".join(map(name_of, sorted([door[0], ahead(*door)])))
+        opposite = (ahead(*door), RIGHT_OF[RIGHT_OF[door[1]]])
+        assert row == [number, street, passing(door), passing(opposite), "NO" if number in town.waiting else "yes"]
+
+
+def judge_traps(town, printed):
+    assert Town(printed).arrows == town.trapped
+    assert ("No traps" in printed) == (not town.trapped and town.reached != {town.depot})
+
+    fates = {}
+    for lane in town.reached - town.trapped:
+        for move, action in ("s", "goes straight"), ("r", "turns right"):
+            if after(lane, move) in town.trapped:
+                ends = [end for end in town.reached_from(after(lane, move)) if not town.next_lanes[end]]
+                fates[f"{action} at {name_of(ahead(*lane))}, coming from {name_of(lane[0])}"] = [
+                    f"it can get stuck at {name_of(ahead(*end))}, facing {end[1]}" for end in ends
+                ] or ["it circles forever"]
+
+    listed = re.findall(r"^  (\w.*): (.*)", printed, re.M)
+    assert sorted(way_in for way_in, _ in listed) == sorted(fates)
+    assert all(fate in fates[way_in] for way_in, fate in listed)
+
+
 def judge(overview, ask):
     town = Town(overview)
-    assert re.findall(r"^(\d+) .* NO$", ask("check"), re.M) == town.waiting
-    assert Town(ask("traps")).arrows == town.trapped
+    judge_doors(town, ask("check"))
+    judge_traps(town, ask("traps"))
     if town.waiting:
         assert re.findall(r"\d+", overview.split("Not served:")[1]) == town.waiting
     else:
