@@ -27,3 +27,12 @@ test "moves are words or initials, and never left or back" {
   expect parse(each("left", "l", "drive ssl")) fails :left_turn
   expect parse(each("back", "drive s reverse")) fails :reversal
 }
+
+test "any line of moves is read in order, and one left turn spoils it" (moves: List<Move>, at: u8) {
+  var words: List<Text> = moves.map(move => move.name[..1])
+  separator = each("", " ")
+  expect parse("drive {words.join(separator)}") == :drive(moves)
+
+  words.insert(Int(at) % (words.size + 1), "l")
+  expect parse("drive {words.join(separator)}") fails :left_turn
+}

@@ -1,11 +1,11 @@
 // A game in progress. Each command is answered with the lines to print.
 import ./command { Command }
 import ./drive { TestDrive }
-import ./grid { Lane, Move }
+import ./grid { Lane, Move, Stretch, is_move }
 import ./map { Marks }
 import ./puzzle { Puzzle }
 import ./report
-import ./roadworks { Change, Refusal, Roadworks }
+import ./roadworks { Change, Refusal, Roadworks, differs }
 import ./survey { Survey }
 import ./towns { TownNumber }
 
@@ -29,6 +29,22 @@ fn Game.of_puzzle(number: TownNumber, puzzle: Puzzle) -> Game {
 }
 
 pub fn Game.play(edit self, order: Command) -> List<Text> {
+  // Looking, asking and driving are free.
+  claim if order is :map | :check | :traps | :drive(_) | :steer(_) | :hint | :help | :quit {
+    identical(@works, old @works)
+  }
+
+  // A change is made unless there's a reason to refuse it.
+  claim if order is :change(change) {
+    if (old @works).objection(change) is none {
+      every stretch: Stretch {
+        differs(@works.town, (old @works).town, stretch) == (stretch == change.stretch)
+      }
+    } else {
+      identical(self, old self)
+    }
+  }
+
   match order {
     :change(change) => @change(change)
     :undo => @undo()
@@ -74,15 +90,41 @@ fn Game.traps(self) -> List<Text> {
   @draw(van: survey.town.depot, arrows: survey.trapped_lanes()) + report.traps(survey)
 }
 
+// Whether the route, from this position on, makes the moves in order, and stops only at one that no
+// open street allows.
+spec fn obeys(trip: TestDrive, start: Int, moves: [Move]) -> Bool {
+  made = trip.route.size - start
+  start >= 1
+    and 0 <= made <= moves.size
+    and (every i in 0..made {
+      is_move(trip.route[start + i - 1], moves[i], trip.route[start + i])
+    })
+    and (made == moves.size or not trip.town.streets.can_make(trip.van(), moves[made]))
+}
+
 fn Game.start_drive(edit self, moves: [Move]) -> List<Text> {
+  claim identical(@works, old @works)
+  claim obeys(@trip, 1, moves)
+
   @trip = TestDrive(@works.town)
   @steer(moves)
 }
 
 // Drives on as far as the first move that's blocked.
 fn Game.steer(edit self, moves: [Move]) -> List<Text> {
+  claim identical(@works, old @works)
+  claim (old @trip).route.is_prefix_of(@trip.route)
+  claim obeys(@trip, (old @trip).route.size, moves)
+
+  spec start = @trip.route.size
   var problem = List<Text>()
   for index, move in moves {
+    invariant identical(@works, old @works) and identical(@trip.town, @works.town)
+    invariant (old @trip).route.is_prefix_of(@trip.route) and @trip.route.size == start + index
+    invariant every i in 0..index {
+      is_move(@trip.route[start + i - 1], moves[i], @trip.route[start + i])
+    }
+
     if not @trip.steer(move) {
       problem.push("It stopped at move {index + 1}, since no open street goes {move.name} here.")
       break
