@@ -73,6 +73,7 @@ fn neighbors(streets: Streets, direction: Direction, near: Lane) -> [Lane?; 2] {
 }
 
 pub fn Reach.new(streets: Streets, origin: Lane, direction: Direction) -> Reach {
+  claim terminates
   claim identical(result.streets, streets)
     and result.origin == origin
     and result.direction == direction
@@ -85,7 +86,9 @@ pub fn Reach.new(streets: Streets, origin: Lane, direction: Direction) -> Reach 
     invariant visits.has(origin)
     invariant leads_back(streets, origin, direction, visits)
     invariant every i in 0..explored { is_explored(streets, direction, visits, visits.key_at(i)) }
+    decreases lane_limit - explored
 
+    proof lanes_are_few(visits.keys())
     near = visits.key_at(explored)
     visit = Visit { distance: visits[near].distance + 1, via: near }
     [straight, right] = neighbors(streets, direction, near)
@@ -115,6 +118,7 @@ pub fn Reach.lanes(self) -> List<Lane> {
 // A shortest route between the origin and this lane, in the order that the van drives it.
 pub fn Reach.route(self, lane: Lane) -> List<Lane> {
   require @has(lane)
+  claim terminates
   claim if @direction is :outbound { @streets.is_route_between(result, @origin, lane) }
   claim if @direction is :inbound { @streets.is_route_between(result, lane, @origin) }
 
@@ -122,6 +126,8 @@ pub fn Reach.route(self, lane: Lane) -> List<Lane> {
   while last != @origin {
     invariant chain.size > 0 and chain[0] == lane and chain[chain.size - 1] == last
     invariant every i in 1..chain.size { links(@streets, @direction, chain[i], chain[i - 1]) }
+    invariant @visits.has(last)
+    decreases @visits[last].distance
 
     last = @visits[last].via
     chain.push(last)

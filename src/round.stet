@@ -7,6 +7,7 @@ import ./town { Town }
 
 // Drives to the nearest door that's still waiting, again and again, and then home.
 pub fn delivery_round(town: Town) -> List<Lane>? {
+  claim terminates
   claim (result is not none) == town.works()
   claim if result is some(round) { town.streets.is_route_between(round, town.depot, town.depot) }
   claim if result is some(round) {
@@ -20,6 +21,7 @@ pub fn delivery_round(town: Town) -> List<Lane>? {
     // The round so far is a route to the van, which only ever stops where it can get home.
     invariant town.streets.is_route_between(round, town.depot, van)
     invariant van == town.depot or town.doors.has(van)
+    decreases town.doors.count(door => not round.has(door))
 
     ahead = Reach(town.streets, van, :outbound)
 
@@ -35,7 +37,9 @@ pub fn delivery_round(town: Town) -> List<Lane>? {
       return round
     }
 
+    spec before = round
     drive_on(edit round, ahead, door)
+    proof fewer_wait(town.doors, before, round, door)
     van = door
   }
 }
@@ -47,4 +51,15 @@ fn drive_on(edit round: List<Lane>, ahead: Reach, goal: Lane) {
   claim (old round).is_prefix_of(round)
 
   round.extend(ahead.route(goal)[1..])
+}
+
+// Each delivery leaves fewer doors waiting, so the round comes to an end.
+proof fn fewer_wait(doors: [Lane], before: [Lane], after: [Lane], reached: Lane) {
+  require before.is_prefix_of(after)
+  require doors.has(reached) and after.has(reached) and not before.has(reached)
+  claim doors.count(door => not after.has(door)) < doors.count(door => not before.has(door))
+
+  prove every door: Lane {
+    if before.has(door) { after.has(door) }
+  }
 }

@@ -1,4 +1,4 @@
-// Why a search finds exactly the lanes that some route joins to its origin.
+// Why a search finds exactly the lanes that some route joins to its origin, and why it ends.
 part of reach
 
 // An outbound search misses no lane of any route that starts at a lane it found.
@@ -73,4 +73,24 @@ proof fn search_is_exact(reach: Reach, lane: Lane) {
       finds_all_before(reach, journey)
     }
   }
+}
+
+// Four lanes can leave each junction of the largest grid.
+const lane_limit = 4 * 26 * 26
+
+spec fn lane_index(lane: Lane) -> Int {
+  4 * (26 * lane.from.row + lane.from.column) + Int(lane.heading())
+}
+
+proof fn lanes_are_few(lanes: [Lane]) {
+  require lanes.all_distinct(lane => lane)
+  claim lanes.size <= lane_limit
+
+  prove every a: Lane {
+    every b: Lane {
+      if lane_index(a) == lane_index(b) { a == b }
+    }
+  }
+
+  pigeonhole_in_range(lanes, lane => lane_index(lane), 0, lane_limit)
 }
