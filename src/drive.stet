@@ -52,14 +52,6 @@ pub fn TestDrive.served_doors(self) -> List<Int> {
     @route.find_last_where(lane => lane == @town.depot) else panic("it starts at the depot")
   var numbers = List<Int>()
   for index, door in @town.doors {
-    invariant every number: Int {
-      numbers.has(number) == (1 <= number <= index and @got_home_from(@town.doors[number - 1]))
-    }
-
-    invariant every number in numbers {
-      1 <= number <= index and @town.serves(@town.doors[number - 1])
-    }
-
     if @route[..last_home].has(door) {
       proof loop_serves(@town, Journey { lanes: @route[..=last_home] }, door)
       numbers.push(index + 1)

@@ -40,9 +40,7 @@ pub fn legs_of(town: Town, route: [Lane]) -> List<Leg> {
   while start < route.size {
     invariant 0 <= start <= route.size and spell_out(legs, route[..start])
     invariant (legs.size > 0) == (start > 0)
-    invariant if start > 0 { legs[legs.size - 1].last() == route[start - 1] }
     invariant if 0 < start < route.size { is_move(route[start - 1], :right, route[start]) }
-    invariant every leg in legs { leg.calls_on_right(town) }
     invariant every number in called { legs.any(leg => leg.calls.has(number)) }
     invariant every i in 0..start {
       if town.door_number(route[i]) is some(number) { called.has(number) }
@@ -50,7 +48,6 @@ pub fn legs_of(town: Town, route: [Lane]) -> List<Leg> {
 
     var end = start + 1
     while end < route.size and route[end].heading() == route[end - 1].heading() {
-      invariant start < end <= route.size
       invariant every i in start + 1..end { is_move(route[i - 1], :straight, route[i]) }
 
       end += 1
@@ -78,19 +75,7 @@ fn new_calls(town: Town, lanes: [Lane], edit called: Set<Int>) -> List<Int> {
   }
 
   var calls = List<Int>()
-  for index, lane in lanes {
-    invariant every number in calls {
-      1 <= number <= town.doors.size and lanes.has(town.doors[number - 1])
-    }
-
-    invariant every number: Int {
-      called.has(number) == ((old called).has(number) or calls.has(number))
-    }
-
-    invariant every i in 0..index {
-      if town.door_number(lanes[i]) is some(number) { called.has(number) }
-    }
-
+  for lane in lanes {
     if town.door_number(lane) is some(number) and called.add(number) { calls.push(number) }
   }
 

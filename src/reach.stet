@@ -126,7 +126,6 @@ pub fn Reach.route(self, lane: Lane) -> List<Lane> {
   while last != @origin {
     invariant chain.size > 0 and chain[0] == lane and chain[chain.size - 1] == last
     invariant every i in 1..chain.size { links(@streets, @direction, chain[i], chain[i - 1]) }
-    invariant @visits.has(last)
     decreases @visits[last].distance
 
     last = @visits[last].via

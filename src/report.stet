@@ -50,11 +50,6 @@ fn waiting_doors(survey: Survey) -> List<Int> {
 
   var numbers = List<Int>()
   for index, door in survey.town.doors {
-    invariant every number: Int {
-      numbers.has(number)
-        == (1 <= number <= index and not survey.town.serves(survey.town.doors[number - 1]))
-    }
-
     if not survey.serves(door) { numbers.push(index + 1) }
   }
 

@@ -37,9 +37,7 @@ pub fn delivery_round(town: Town) -> List<Lane>? {
       return round
     }
 
-    spec before = round
     drive_on(edit round, ahead, door)
-    proof fewer_wait(town.doors, before, round, door)
     van = door
   }
 }
@@ -51,15 +49,4 @@ fn drive_on(edit round: List<Lane>, ahead: Reach, goal: Lane) {
   claim (old round).is_prefix_of(round)
 
   round.extend(ahead.route(goal)[1..])
-}
-
-// Each delivery leaves fewer doors waiting, so the round comes to an end.
-proof fn fewer_wait(doors: [Lane], before: [Lane], after: [Lane], reached: Lane) {
-  require before.is_prefix_of(after)
-  require doors.has(reached) and after.has(reached) and not before.has(reached)
-  claim doors.count(door => not after.has(door)) < doors.count(door => not before.has(door))
-
-  prove every door: Lane {
-    if before.has(door) { after.has(door) }
-  }
 }

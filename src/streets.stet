@@ -66,10 +66,6 @@ pub fn Streets.stretches(self) -> List<Stretch> {
 
   var all = List<Stretch>()
   for row in 0..@rows {
-    invariant every stretch: Stretch {
-      all.has(stretch) == (@covers(stretch) and stretch.first.row < row)
-    }
-
     for column in 0..@columns {
       invariant every stretch: Stretch {
         all.has(stretch)
@@ -136,10 +132,4 @@ pub proof fn connections_join(streets: Streets, a: Lane, b: Lane, c: Lane) {
 pub proof fn same_streets_connect(a: Streets, b: Streets, first: Lane, last: Lane) {
   require every stretch: Stretch { a.open.has(stretch) == b.open.has(stretch) }
   claim if a.connects(first, last) { b.connects(first, last) }
-
-  prove every journey: Journey {
-    if a.is_route_between(journey.lanes, first, last) { b.connects(first, last) }
-  } by {
-    route_connects(b, journey, first, last)
-  }
 }

@@ -86,11 +86,5 @@ proof fn lanes_are_few(lanes: [Lane]) {
   require lanes.all_distinct(lane => lane)
   claim lanes.size <= lane_limit
 
-  prove every a: Lane {
-    every b: Lane {
-      if lane_index(a) == lane_index(b) { a == b }
-    }
-  }
-
   pigeonhole_in_range(lanes, lane => lane_index(lane), 0, lane_limit)
 }

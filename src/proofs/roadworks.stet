@@ -54,6 +54,7 @@ proof fn cost_of_opening(
   claim only_in(opened, start) == only_in(closed, start) + Int(not start.has(stretch))
   claim only_in(start, opened) == only_in(start, closed) - Int(start.has(stretch))
 
+  // One count moves by one, and the other is the same, since neither side of it is the larger.
   if start.has(stretch) {
     counts_no_more(opened, start, closed, start)
     counts_no_more(closed, start, opened, start)
@@ -96,6 +97,7 @@ proof fn same_streets_are_perfect(repaired: Town, town: Town) {
   require every stretch: Stretch { not differs(town, repaired, stretch) }
   claim town.works() and town.is_trap_free()
 
+  // Each town has the other's routes, both out from the depot and back to it.
   prove every lane: Lane {
     town.streets.connects(town.depot, lane) == repaired.streets.connects(town.depot, lane)
       and town.streets.connects(lane, town.depot) == repaired.streets.connects(lane, town.depot)
@@ -120,7 +122,6 @@ pub fn Roadworks.follow_hints(edit self) {
   claim identical(@puzzle, old @puzzle)
 
   while @next_step() is some(step) {
-    invariant identical(@puzzle, old @puzzle)
     decreases @steps_left()
 
     spec before = @town.streets.open

@@ -8,6 +8,8 @@ proof fn stays_served(town: Town, journey: Journey) {
   decreases journey.lanes.size
 
   (lanes, last) = (journey.lanes, journey.lanes.size - 1)
+
+  // The van can get to the last lane, and neither move from the one before it is a way into a trap.
   route_connects(town.streets, journey, town.depot, lanes[last])
   if last > 0 {
     stays_served(town, Journey { lanes: lanes[..last] })
