@@ -25,14 +25,31 @@ pub spec fn Town.is_trap_free(self) -> Bool {
 pub fn Town.changed(self, changes: [Stretch]) -> Town {
   claim result.depot == @depot and result.doors == @doors
   claim result.streets.columns == @streets.columns and result.streets.rows == @streets.rows
+  claim every stretch: Stretch {
+    (result.streets.open.has(stretch) != @streets.open.has(stretch))
+      == (changes.count_of(stretch) % 2 == 1)
+  }
 
   var streets = @streets
-  for stretch in changes { streets.toggle(stretch) }
+  for index, change in changes {
+    invariant every stretch: Stretch {
+      (streets.open.has(stretch) != @streets.open.has(stretch))
+        == (changes[..index].count_of(stretch) % 2 == 1)
+    }
+
+    streets.toggle(change)
+  }
+
   Town { streets, depot: @depot, doors: @doors }
 }
 
 // The number of the door on this lane's right, if there's one. Doors are numbered from 1.
-pub fn Town.door_number(self, lane: Lane) -> Int? { @doors.find(lane).map(index => index + 1) }
+pub fn Town.door_number(self, lane: Lane) -> Int? {
+  claim (result is not none) == @doors.has(lane)
+  claim if result is some(number) { 1 <= number <= @doors.size and @doors[number - 1] == lane }
+
+  @doors.find(lane).map(index => index + 1)
+}
 
 // A route from the depot back to the depot serves every door that it passes.
 pub proof fn loop_serves(town: Town, journey: Journey, door: Lane) {
