@@ -45,6 +45,11 @@ pub fn Game.play(edit self, order: Command) -> List<Text> {
     }
   }
 
+  claim if order is :drive(moves) { obeys(@trip, 1, moves) }
+  claim if order is :steer(moves) {
+    (old @trip).route.is_prefix_of(@trip.route) and obeys(@trip, (old @trip).route.size, moves)
+  }
+
   match order {
     :change(change) => @change(change)
     :undo => @undo()

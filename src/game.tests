@@ -91,3 +91,8 @@ test "README.md shows town 1, and how to repair it" {
   perfect = game.play(readme_command("makes the repair perfect"))
   expect perfect[perfect.size - 1].starts_with("A perfect repair")
 }
+
+test "restart gives back the same town, as it was found" {
+  expect answer("town 2; close a1 a2").contains("close 1 (1 used)")
+  expect answer("town 2; close a1 a2; restart") == answer("town 2")
+}
