@@ -19,6 +19,11 @@
 4. Every town that I'm given needs repair, and can be repaired within its allowance.
 5. I can never have more changes in place than the allowance gives me.
 6. A place is called a trap if, and only if, the van can get there and can't get home from there.
+   I'm told every way into one.
+7. A change that fits the allowance is accepted, unless it closes the depot's stretch, and undo gives
+   me back the town as it was.
+8. Whatever I've changed, the hints lead me to a perfect repair.
+9. A number gives the same town in every version of the game.
 
 ## Other rules
 
@@ -26,7 +31,8 @@
   depot on its right, so it can't use the depot to turn around.
 - The depot's own stretch can't be closed. Any other stretch of the grid can be opened or closed.
 - Only the net changes count against the allowance. Hints, checks and test drives are free.
-- A town starts in one piece, with at least one trap, and with every door on an open stretch.
+- A town starts in one piece, with at least one trap, and with every door on an open stretch. No
+  two doors are on the same side of the same stretch.
 - The round goes to the nearest waiting door each time. It needn't be the shortest, and may pass the
   depot on its way.
 - A change or an undo ends the test drive. A line of moves with a left turn or a reversal in it is
