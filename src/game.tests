@@ -50,6 +50,13 @@ test "a test drive says when the van is lost, stuck or blocked" {
     == answer("drive r") + "\nIt stopped at move 2, since no open street goes straight here."
 }
 
+test "a test drive warns from its start if the van could never get back to the depot" {
+  expect answer("close b1 b2; drive")
+    .ends_with("The van is at B1, facing east. It can go straight.\nThere's no way home from here.")
+  expect answer("close a1 a2; drive")
+    .ends_with("It can go straight or right.\nThere's no way home from here.")
+}
+
 test "a change or an undo puts the van back at the depot" {
   expect answer("drive s; close b1 c1; r") == answer("close b1 c1; drive r")
   expect answer("open b2 c2; drive srr; undo; r") == answer("drive r")
