@@ -6,7 +6,7 @@ import ./grid { Lane }
 import ./reach { Reach }
 import ./round { delivery_round }
 import ./streets { Streets }
-import ./survey { Survey, Trap }
+import ./survey { Survey, Trap, no_traps_means_a_way_home }
 
 // The doors that are still waiting or, once there are none, the delivery round.
 pub fn verdict(survey: Survey) -> List<Text> {
@@ -87,6 +87,12 @@ table outcome(can_reach: Bool, can_return: Bool) -> Str {
 
 // Each move that leaves the van with no way home, and what becomes of it.
 pub fn traps(survey: Survey) -> List<Text> {
+  proved require survey.town.streets.is_open(survey.town.depot.stretch())
+
+  // The all-clear is given exactly when the van can get home from wherever it can go.
+  claim result.size > 0 and result[0].starts_with("No traps") == survey.town.always_has_way_home()
+
+  proof no_traps_means_a_way_home(survey.town)
   (streets, depot) = (survey.town.streets, survey.town.depot)
   if streets.moves(depot).is_empty() {
     return ["The van is stuck at {depot.to.name()} as soon as it leaves the depot."]
@@ -116,9 +122,17 @@ fn describe_trap(streets: Streets, trap: Trap) -> Text {
   "  {action} at {trap.from.to.name()}, coming from {trap.from.from.name()}: {fate}"
 }
 
+spec fn is_warning(line: Str) -> Bool {
+  line.starts_with("The van is stuck") or line.starts_with("There's no way home")
+}
+
 // The test drive so far, what it has achieved, and where it can go from here.
 pub fn progress(trip: TestDrive) -> List<Text> {
   claim describe_route(trip.town, trip.route).is_prefix_of(result)
+
+  // It ends with a warning exactly when the van can't get home.
+  claim result.size > 0
+    and is_warning(result[result.size - 1]) == not trip.town.has_way_home(trip.van())
 
   (town, van) = (trip.town, trip.van())
   var lines = describe_route(town, trip.route)
@@ -135,6 +149,8 @@ pub fn progress(trip: TestDrive) -> List<Text> {
   }
 
   lines.push("The van is {place}. It can go {moves.map(move => move.name).join(" or ")}.")
+  prove lines[lines.size - 1].starts_with("The van is at")
+  prove not is_warning(lines[lines.size - 1])
   if not Survey(town).can_return_from(van) { lines.push("There's no way home from here.") }
   lines
 }

@@ -3,7 +3,7 @@ part proofs/survey
 
 import ./grid { Lane, Move, is_move }
 import ./reach { Reach }
-import ./streets { Journey, route_connects }
+import ./streets { Journey, connections_join, route_connects }
 import ./town { Town }
 
 pub type Survey { pub readonly town: Town, from_depot: Reach, to_depot: Reach }

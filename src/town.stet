@@ -21,6 +21,20 @@ pub spec fn Town.is_trap_free(self) -> Bool {
   every lane: Lane { not @traps_van_in(lane) }
 }
 
+// Whether a van at the far end of this lane can drive home. That always takes a move, since at the
+// end of the depot's own lane it has already left the depot behind.
+pub spec fn Town.has_way_home(self, lane: Lane) -> Bool {
+  any next: Lane {
+    @streets.allows(lane, next) and @streets.connects(next, @depot)
+  }
+}
+
+pub spec fn Town.always_has_way_home(self) -> Bool {
+  every lane: Lane {
+    if @streets.connects(@depot, lane) { @has_way_home(lane) }
+  }
+}
+
 // The town with each of these stretches opened if it was closed, and closed if it was open.
 pub fn Town.changed(self, changes: [Stretch]) -> Town {
   claim result.depot == @depot and result.doors == @doors

@@ -129,6 +129,15 @@ def drive_round(town, printed):
     assert f"is {len(driven) - 1} stretches long" in printed
 
 
+def judge_van(town, van, printed):
+    options = " or ".join(move for move in ("straight", "right") if after(van, move[0]) in town.lanes)
+    place = f"at {name_of(ahead(*van))}, facing {van[1]}."
+    assert (f"The van is {place} It can go {options}." if options else f"The van is stuck {place}") in printed
+
+    gets_home = any(town.depot in town.reached_from(lane) for lane in town.next_lanes[van])
+    assert ("There's no way home from here." in printed) == (options != "" and not gets_home)
+
+
 def drive_at_random(town, rng, ask):
     """Steers at random, mostly where the van can get home, and ends with a move that may be blocked."""
     route, moves = [town.depot], ""
@@ -149,12 +158,7 @@ def drive_at_random(town, rng, ask):
     last_home = max(i for i, lane in enumerate(route) if lane == town.depot)
     served = sorted(number for number, door in town.doors.items() if door in route[:last_home])
     assert re.findall(r"\d+", "".join(re.findall(r"it has served .*", printed))) == served
-
-    van = route[-1]
-    options = " or ".join(move for move in ("straight", "right") if after(van, move[0]) in town.lanes)
-    place = f"at {name_of(ahead(*van))}, facing {van[1]}."
-    assert (f"The van is {place} It can go {options}." if options else f"The van is stuck {place}") in printed
-    assert ("There's no way home from here." in printed) == (options != "" and van in town.trapped)
+    judge_van(town, route[-1], printed)
 
 
 def judge_doors(town, printed):
@@ -192,6 +196,7 @@ def judge(overview, ask):
     town = Town(overview)
     judge_doors(town, ask("check"))
     judge_traps(town, ask("traps"))
+    judge_van(town, town.depot, ask("drive"))
     if town.waiting:
         assert re.findall(r"\d+", overview.split("Not served:")[1]) == town.waiting
     else:

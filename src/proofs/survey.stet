@@ -1,4 +1,5 @@
-// Why a town in which the van can be trapped has a point of no return.
+// Why a town in which the van can be trapped has a point of no return, and why one in which it
+// can't always has a way home.
 part of survey
 
 proof fn stays_served(town: Town, journey: Journey) {
@@ -28,5 +29,55 @@ proof fn no_way_in_means_no_trap(town: Town) {
     }
   } by {
     stays_served(town, journey)
+  }
+}
+
+// The first move of a route home is a way home.
+proof fn route_is_way_home(town: Town, journey: Journey, lane: Lane) {
+  require town.streets.is_route_between(journey.lanes, lane, town.depot) and lane != town.depot
+  claim town.has_way_home(lane)
+
+  route_connects(town.streets, Journey { lanes: journey.lanes[1..] }, journey.lanes[1], town.depot)
+}
+
+proof fn move_connects(town: Town, a: Lane, b: Lane) {
+  require town.streets.allows(a, b)
+  claim town.streets.connects(a, b)
+
+  route_connects(town.streets, Journey { lanes: [a, b] }, a, b)
+}
+
+// The depot's own lane is never a trap, so the van also needs some move out of it.
+pub proof fn no_traps_means_a_way_home(town: Town) {
+  require town.streets.is_open(town.depot.stretch())
+  claim town.always_has_way_home()
+    == (town.is_trap_free() and any move: Move { town.streets.can_make(town.depot, move) })
+
+  route_connects(town.streets, Journey { lanes: [town.depot] }, town.depot, town.depot)
+  prove every lane: Lane {
+    every journey: Journey {
+      if town.streets.is_route_between(journey.lanes, lane, town.depot) and lane != town.depot {
+        town.has_way_home(lane)
+      }
+    }
+  } by {
+    route_is_way_home(town, journey, lane)
+  }
+
+  prove every lane: Lane {
+    every next: Lane {
+      if town.streets.allows(lane, next) and town.streets.connects(next, town.depot) {
+        town.streets.connects(lane, town.depot)
+      }
+    }
+  } by {
+    move_connects(town, lane, next)
+    connections_join(town.streets, lane, next, town.depot)
+  }
+
+  prove every next: Lane {
+    if town.streets.allows(town.depot, next) { town.streets.connects(town.depot, next) }
+  } by {
+    move_connects(town, town.depot, next)
   }
 }
