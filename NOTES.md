@@ -29,6 +29,9 @@
 
 - The depot stands on one side of a stretch, as a door does. The van is home only when it has the
   depot on its right, so it can't use the depot to turn around.
+- The van starts just past the depot, so getting home always takes a move. If no move will do, a
+  test drive warns at once. `traps` then lists each move out of the depot's lane, or says that
+  there's none, and doesn't mark that lane itself.
 - The depot's own stretch can't be closed. Any other stretch of the grid can be opened or closed.
 - Only the net changes count against the allowance. Hints, checks and test drives are free.
 - A town starts in one piece, with at least one trap, and with every door on an open stretch. No

@@ -151,6 +151,6 @@ pub fn progress(trip: TestDrive) -> List<Text> {
   lines.push("The van is {place}. It can go {moves.map(move => move.name).join(" or ")}.")
   prove lines[lines.size - 1].starts_with("The van is at")
   prove not is_warning(lines[lines.size - 1])
-  if not Survey(town).can_return_from(van) { lines.push("There's no way home from here.") }
+  if not Survey(town).has_way_home(van) { lines.push("There's no way home from here.") }
   lines
 }

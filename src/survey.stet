@@ -41,6 +41,14 @@ pub fn Survey.can_return_from(self, lane: Lane) -> Bool {
   @to_depot.has(lane)
 }
 
+// Unlike `can_return_from`, this can be false of the depot's own lane.
+pub fn Survey.has_way_home(self, lane: Lane) -> Bool {
+  proved require @town.streets.is_open(lane.stretch())
+  claim result == @town.has_way_home(lane)
+
+  Move.all.any(move => @town.streets.after(lane, move) is some(next) and @can_return_from(next))
+}
+
 pub fn Survey.serves(self, door: Lane) -> Bool {
   claim result == @town.serves(door)
 
