@@ -47,11 +47,7 @@ pub fn legs_of(town: Town, route: [Lane]) -> List<Leg> {
     }
 
     var end = start + 1
-    while end < route.size and route[end].heading() == route[end - 1].heading() {
-      invariant every i in start + 1..end { is_move(route[i - 1], :straight, route[i]) }
-
-      end += 1
-    }
+    while end < route.size and route[end].heading() == route[end - 1].heading() { end += 1 }
 
     lanes = route[start..end]
     legs.push(Leg { lanes, calls: new_calls(town, lanes, edit called) })

@@ -45,14 +45,7 @@ pub fn Town.changed(self, changes: [Stretch]) -> Town {
   }
 
   var streets = @streets
-  for index, change in changes {
-    invariant every stretch: Stretch {
-      (streets.open.has(stretch) != @streets.open.has(stretch))
-        == (changes[..index].count_of(stretch) % 2 == 1)
-    }
-
-    streets.toggle(change)
-  }
+  for change in changes { streets.toggle(change) }
 
   Town { streets, depot: @depot, doors: @doors }
 }

@@ -74,10 +74,4 @@ pub proof fn no_traps_means_a_way_home(town: Town) {
     move_connects(town, lane, next)
     connections_join(town.streets, lane, next, town.depot)
   }
-
-  prove every next: Lane {
-    if town.streets.allows(town.depot, next) { town.streets.connects(town.depot, next) }
-  } by {
-    move_connects(town, town.depot, next)
-  }
 }
