@@ -103,3 +103,11 @@ test "restart gives back the same town, as it was found" {
   expect answer("town 2; close a1 a2").contains("close 1 (1 used)")
   expect answer("town 2; close a1 a2; restart") == answer("town 2")
 }
+
+test "restart takes back every change, and leaves nothing to undo" {
+  meddled = "town 1; open d3 d4; close b2 c2; drive s"
+  expect answer("{meddled}; map").contains("open 1 (1 used), close 1 (1 used)")
+  expect answer("{meddled}; restart") == answer("town 1")
+  expect answer("{meddled}; restart; undo") == "There's nothing to undo."
+  expect answer("{meddled}; restart; s") == answer("town 1; drive s")
+}
