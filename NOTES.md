@@ -8,6 +8,13 @@
   have to be free of traps before it counts as working?
 - **Is the allowance one number?** Here it's two, as in "open 2 and close 1". With one number, the
   change that's meant for a closure could be spent on an opening that gives the puzzle away.
+- **Should a hint build on the player's own repair?** Here it follows one known repair, so it may
+  break a town that works. In town 3, after `open A1 B1` and `open C3 C4`, it says to close C3-C4
+  again, though `close C3 D3` would make the repair perfect. It could instead look first for closures
+  that finish the player's repair.
+- **Should the player be told when closures alone can't make a repair perfect?** Here the game only
+  says that traps remain. In towns 1 to 30, 123 of the 175 sets of openings that work can't be made
+  perfect within the allowance, so the player may hunt for a closure that doesn't exist.
 
 ## Rules that must always hold
 
