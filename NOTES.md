@@ -2,19 +2,9 @@
 
 ## Open questions
 
-- **What is closing a stretch for?** The van chooses its own way, so a closure can never bring a
-  door within reach. Here a town works as soon as every door is served, as SPEC.md says, and
-  closures are for an optional second goal: leaving the van nowhere to get trapped. Should a town
-  have to be free of traps before it counts as working?
-- **Is the allowance one number?** Here it's two, as in "open 2 and close 1". With one number, the
-  change that's meant for a closure could be spent on an opening that gives the puzzle away.
-- **Should a hint build on the player's own repair?** Here it follows one known repair, so it may
-  break a town that works. In town 3, after `open A1 B1` and `open C3 C4`, it says to close C3-C4
-  again, though `close C3 D3` would make the repair perfect. It could instead look first for closures
-  that finish the player's repair.
-- **Should the player be told when closures alone can't make a repair perfect?** Here the game only
-  says that traps remain. In towns 1 to 30, 123 of the 175 sets of openings that work can't be made
-  perfect within the allowance, so the player may hunt for a closure that doesn't exist.
+- **Should `help` describe the new hints?** It still says "reveal one step of the surveyor's repair",
+  since all other answers were to stay as they are, but a hint may now finish the player's own
+  repair. "reveal one step toward a perfect repair" would cover both.
 
 ## Rules that must always hold
 
@@ -29,8 +19,13 @@
    I'm told every way into one.
 7. A change that fits the allowance is accepted, unless it closes the depot's stretch, and undo gives
    me back the town as it was.
-8. Whatever I've changed, the hints lead me to a perfect repair.
+8. Whatever I've changed, each hint is a change that the game accepts, and following the hints ends
+   in a perfect repair.
 9. A number gives the same town in every version of the game.
+10. If my openings can be part of a perfect repair with no other opening, no hint takes one of them
+    back.
+11. In a town that works, I'm told that I need other openings if, and only if, no closures within
+    the allowance would make mine perfect.
 
 ## Other rules
 
@@ -40,13 +35,21 @@
   test drive warns at once. `traps` then lists each move out of the depot's lane, or says that
   there's none, and doesn't mark that lane itself.
 - The depot's own stretch can't be closed. Any other stretch of the grid can be opened or closed.
-- Only the net changes count against the allowance. Hints, checks and test drives are free.
+- The allowance is two numbers, one for openings and one for closures. Only the net changes count
+  against it. Hints, checks and test drives are free.
 - A town starts in one piece, with at least one trap, and with every door on an open stretch. No
   two doors are on the same side of the same stretch.
 - The round goes to the nearest waiting door each time. It needn't be the shortest, and may pass the
   depot on its way.
 - A change or an undo ends the test drive. A line of moves with a left turn or a reversal in it is
   refused whole, and one that meets a closed stretch is driven as far as that.
-- Hints follow one known repair, so they may tell the player to put back a change that would have
-  led to another.
+- A *finish* is a perfect repair, within the allowance, with exactly the openings that the player has
+  in place. Its closures needn't be the player's, and may be fewer than the allowance gives.
+- If there's a finish, a hint is a step toward one of those that take the fewest changes, even while
+  a door is unserved. Of all their steps, reopening comes before closing. Then the first junction
+  decides, by row and then by column, and then east comes before south.
+- If there's no finish, a hint follows the surveyor's repair, which is the one that the town was made
+  with. It may then tell the player to put back a change that would have led to another.
+- A town that works but has traps gets "Traps remain" if there's no finish. If there's one, it gets
+  "A careless driver", even when every closure has been spent in the wrong place.
 - Any town can be played at any time, and nothing is saved.
