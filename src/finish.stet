@@ -4,6 +4,18 @@ import ./puzzle { Puzzle, cost }
 import ./survey { Survey }
 import ./town { Town }
 
+// The finishes that take the fewest changes from the town as it stands.
+pub fn nearest_finishes(puzzle: Puzzle, town: Town) -> List<Town> {
+  all = finishes(puzzle, town)
+  fewest = all.map(goal => change_count(town, goal)).min() else return []
+  all.filter(goal => change_count(town, goal) == fewest)
+}
+
+fn change_count(town: Town, goal: Town) -> Int {
+  needed = cost(town, goal)
+  needed.openings + needed.closures
+}
+
 // Every perfect repair within the allowance that has just this town's openings. One with a needless
 // closure counts too, since the player may have made that closure already.
 pub fn finishes(puzzle: Puzzle, town: Town) -> List<Town> {

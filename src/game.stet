@@ -136,16 +136,16 @@ fn Game.steer(edit self, moves: [Move]) -> List<Text> {
 }
 
 fn Game.hint(self) -> Text {
-  survey = Survey(@works.town)
-  if survey.serves_every_door() and survey.is_trap_free() { return "There's nothing left to mend." }
-
-  step = @works.next_step() else panic("the puzzle's own repair is perfect")
-  advice = "{step.work.name} {step.stretch.name()}"
-  if @works.changed_stretches().has(step.stretch) {
-    return "The surveyor's repair differs from yours. To follow it, {advice} again."
+  step = @works.next_step() else return "There's nothing left to mend."
+  advice = "{step.change.work.name} {step.change.stretch.name()}"
+  puts_back = @works.changed_stretches().has(step.change.stretch)
+  match (step.aim, puts_back) {
+    (:finish, true) => "Your openings will do. Now {advice} again."
+    (:finish, false) => "Your openings will do. Now {advice}."
+    (:surveyors_repair, true) =>
+      "The surveyor's repair differs from yours. To follow it, {advice} again."
+    (:surveyors_repair, false) => "The surveyor would {advice}."
   }
-
-  "The surveyor would {advice}."
 }
 
 fn Game.change(edit self, change: Change) -> List<Text> {

@@ -65,8 +65,53 @@ test "a change or an undo puts the van back at the depot" {
 test "hints lead to a perfect repair" {
   expect answer("hint") == "The surveyor would open B2-C2."
   expect answer("open b2 b3; hint").ends_with("To follow it, close B2-B3 again.")
-  expect answer("open b2 c2; hint") == "The surveyor would close C2-C3."
+  expect answer("open b2 c2; hint") == "Your openings will do. Now close C2-C3."
   expect answer("open b2 c2; close c2 c3; hint") == "There's nothing left to mend."
+}
+
+// These openings work, and aren't the surveyor's. Only town 3's have a finish.
+const own_town_3 = "town 3; open A1 B1; open C3 C4"
+const own_town_5 = "town 5; open A1 B1; open C2 C3"
+
+test "a hint finishes the player's own repair" {
+  expect answer("{own_town_3}; hint") == "Your openings will do. Now close C3-D3."
+  expect answer("{own_town_3}; close C3 D3").contains("A perfect repair:")
+  expect answer("{own_town_3}; close C3 D3; hint") == "There's nothing left to mend."
+}
+
+test "a hint reopens a closure that cuts off a door, and keeps the openings" {
+  cut_off = "{own_town_3}; close A3 B3"
+  expect answer(cut_off).ends_with("\nNot served: door 4.")
+  expect answer("{cut_off}; hint") == "Your openings will do. Now open A3-B3 again."
+  expect answer("{cut_off}; open A3 B3; hint") == "Your openings will do. Now close C3-D3."
+}
+
+test "a hint frees a closure that's needed elsewhere" {
+  expect answer("{own_town_3}; close D1 E1; hint") == "Your openings will do. Now open D1-E1 again."
+}
+
+test "with no finish, a hint follows the surveyor's repair" {
+  expect answer("{own_town_5}; close C1 D1; undo; hint")
+    == "The surveyor's repair differs from yours. To follow it, close C2-C3 again."
+  expect answer("town 1; hint") == "The surveyor would open D3-D4."
+}
+
+test "a hint heads for the nearest finish, which may keep a needless closure" {
+  opened = "town 9; open E1 F1; open D2 E2; open B3 B4"
+  expect answer("{opened}; hint") == "Your openings will do. Now close C2-C3."
+  expect answer("{opened}; close E4 E5; hint") == "Your openings will do. Now close C2-C3."
+  expect answer("{opened}; close E4 E5; close C2 C3").contains("A perfect repair:")
+}
+
+test "a tie between steps goes to the first junction, and then to the stretch going east" {
+  expect answer("town 1; open D3 D4; hint") == "Your openings will do. Now close A2-B2."
+  for closure in ["A2 B2", "B2 C2"] {
+    expect answer("town 1; open D3 D4; close {closure}; hint") == "There's nothing left to mend."
+  }
+
+  opened = "town 10; open A4 B4; open C1 D1; open C2 C3; open D5 E5"
+  expect answer("{opened}; hint") == "Your openings will do. Now close E2-F2."
+  expect answer("{opened}; close E2 F2; hint") == "Your openings will do. Now close E3-E4."
 }
 
 const readme: Str = embed "../README.md"

@@ -1,6 +1,7 @@
 // The player's changes to a puzzle's town.
 part proofs/roadworks
 
+import ./finish { nearest_finishes }
 import ./grid { Lane, Stretch }
 import ./puzzle { Allowance, Puzzle, cost, is_within, only_in }
 import ./streets { same_streets_connect }
@@ -13,6 +14,11 @@ pub type Roadworks { pub readonly puzzle: Puzzle, pub readonly town: Town, histo
 pub type Work = open | close
 
 pub data Change { work: Work, stretch: Stretch }
+
+// A change to hint at, and the kind of repair that it leads toward.
+pub data Step { change: Change, aim: Aim }
+
+pub type Aim = finish | surveyors_repair
 
 pub type Refusal = outside_town | already_so | depot_street | over_allowance
 
@@ -101,21 +107,36 @@ pub fn Roadworks.changed_stretches(self) -> List<Stretch> {
   differences(@town, @puzzle.town)
 }
 
-// The next step toward the puzzle's own repair. The player's other changes are put back first, to
-// free the allowance, and openings come before closures.
-pub fn Roadworks.next_step(self) -> Change? {
+// The next step toward a nearest finish or, if there's no finish, toward the puzzle's own repair.
+pub fn Roadworks.next_step(self) -> Step? {
   claim if result is some(step) {
-    @objection(step) is none and differs(@town, @puzzle.repaired, step.stretch)
+    @objection(step.change) is none
   } else {
     @town.works() and @town.is_trap_free()
   }
 
-  own = @changed_stretches()
-  left = differences(@town, @puzzle.repaired)
-  proof if left.is_empty() { same_streets_are_perfect(@puzzle.repaired, @town) }
-  stretch = try left.min_by(part => (not own.has(part), @town.streets.is_open(part)))
-  proof if not own.has(stretch) { repair_leaves_room(self, stretch) }
-  Change { work: if @town.streets.is_open(stretch) { :close } else { :open }, stretch }
+  claim if result is some(step) and step.aim is :surveyors_repair {
+    differs(@town, @puzzle.repaired, step.change.stretch)
+  }
+
+  nearest = nearest_finishes(@puzzle, @town)
+  if nearest.is_empty() {
+    return Step { change: try @change_toward([@puzzle.repaired]), aim: :surveyors_repair }
+  }
+
+  Step { change: try @change_toward(nearest), aim: :finish }
+}
+
+// The first change that any of these repairs calls for. The player's other changes are put back
+// first, to free the allowance, and openings come before closures. Ties go by reading order.
+fn Roadworks.change_toward(self, goals: [Town]) -> Change? {
+  (own, now) = (@changed_stretches(), @town.streets)
+  left = now.stretches().filter(part => {
+    goals.any(goal => goal.streets.is_open(part) != now.is_open(part))
+  })
+
+  stretch = try left.min_by(part => (not own.has(part), now.is_open(part)))
+  Change { work: if now.is_open(stretch) { :close } else { :open }, stretch }
 }
 
 pub spec fn differs(a: Town, b: Town, stretch: Stretch) -> Bool {

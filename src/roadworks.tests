@@ -45,7 +45,7 @@ test "whatever the player has done, the steps to the repair are all accepted" (p
 
   // At most two changes to put back, and two to make.
   for _ in 0..4 {
-    if works.next_step() is some(step) { works.apply(step) }
+    if works.next_step() is some(step) { works.apply(step.change) }
   }
 
   expect works.town == works.puzzle.repaired

@@ -125,11 +125,15 @@ pub fn Roadworks.follow_hints(edit self) {
     decreases @steps_left()
 
     spec before = @town.streets.open
-    @apply(step)
-    proof if step.work is :open {
-      cost_of_opening(@puzzle.repaired.streets.open, before, @town.streets.open, step.stretch)
+    @apply(step.change)
+    proof if step.change.work is :open {
+      cost_of_opening(
+        @puzzle.repaired.streets.open, before, @town.streets.open, step.change.stretch,
+      )
     } else {
-      cost_of_opening(@puzzle.repaired.streets.open, @town.streets.open, before, step.stretch)
+      cost_of_opening(
+        @puzzle.repaired.streets.open, @town.streets.open, before, step.change.stretch,
+      )
     }
   }
 }
