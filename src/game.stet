@@ -77,7 +77,7 @@ pub fn Game.overview(self) -> List<Text> {
     "Allowance: open {allowed.openings} ({used.openings} used), "
       + "close {allowed.closures} ({used.closures} used)."
   )
-  lines += report.verdict(Survey(town))
+  lines += report.verdict(@works.puzzle, Survey(town))
   lines
 }
 
@@ -87,7 +87,7 @@ fn Game.draw(self, van: Lane, arrows: [Lane]) -> List<Text> {
 
 fn Game.check(self) -> List<Text> {
   survey = Survey(@works.town)
-  [report.door_table(survey)] + report.verdict(survey)
+  [report.door_table(survey)] + report.verdict(@works.puzzle, survey)
 }
 
 fn Game.traps(self) -> List<Text> {

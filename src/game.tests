@@ -114,6 +114,20 @@ test "a tie between steps goes to the first junction, and then to the stretch go
   expect answer("{opened}; close E2 F2; hint") == "Your openings will do. Now close E3-E4."
 }
 
+test "the verdict asks for other openings, wherever it's printed, if there's no finish" {
+  printed =
+    answer(own_town_5 + each("", "; check", "; map", "; close C1 D1", "; close C1 D1; undo"))
+  expect printed.contains("The town works!")
+  expect printed.ends_with(
+    "to the depot.\nTraps remain. A perfect repair needs other openings. Try some, or type next."
+  )
+}
+
+test "the verdict doesn't ask for other openings if there's a finish, even with no closure left" {
+  expect answer(own_town_3 + each("", "; close D1 E1"))
+    .ends_with("\nA careless driver could still be trapped. Type traps to see where, or next.")
+}
+
 const readme: Str = embed "../README.md"
 
 // The command that README.md puts in backticks just before these words.

@@ -2,14 +2,16 @@
 import unicode
 import ./directions { describe_route, door_list }
 import ./drive { TestDrive }
+import ./finish { finishes }
 import ./grid { Lane }
+import ./puzzle { Puzzle }
 import ./reach { Reach }
 import ./round { delivery_round }
 import ./streets { Streets }
 import ./survey { Survey, Trap, no_traps_means_a_way_home }
 
 // The doors that are still waiting or, once there are none, the delivery round.
-pub fn verdict(survey: Survey) -> List<Text> {
+pub fn verdict(puzzle: Puzzle, survey: Survey) -> List<Text> {
   claim if survey.town.works() {
     result.size > 0 and result[0].starts_with("Every door is served.")
   } else {
@@ -33,6 +35,8 @@ pub fn verdict(survey: Survey) -> List<Text> {
   lines.push(
     if survey.is_trap_free() {
       "A perfect repair: the van can't be trapped anywhere. Type next for a new town."
+    } else if finishes(puzzle, town).is_empty() {
+      "Traps remain. A perfect repair needs other openings. Try some, or type next."
     } else {
       "A careless driver could still be trapped. Type traps to see where, or next."
     }
