@@ -3,8 +3,8 @@
 
 It reads each town off the map, works out the doors and traps for itself, takes test drives, follows
 the hints, and drives the printed round. Then it makes changes of its own, and follows the hints
-again. With no arguments it plays towns 1 to 30 and the last one. With FIRST and LAST it plays that
-range.
+again. It finds the finishes for itself too, and holds each hint and verdict to them. With no
+arguments it plays towns 1 to 30 and the last one. With FIRST and LAST it plays that range.
 
 towns.txt records those towns, since a number has to give the same town in every version.
 """
@@ -14,6 +14,8 @@ import re
 import signal
 import subprocess
 import sys
+from functools import cache
+from itertools import combinations
 from pathlib import Path
 
 STEPS = {"north": (0, -1), "east": (1, 0), "south": (0, 1), "west": (-1, 0)}
@@ -24,6 +26,8 @@ OUTCOMES = {
     (False, True): "no way there",
     (False, False): "cut off both ways",
 }
+CARELESS = "A careless driver could still be trapped. Type traps to see where, or next."
+TRAPS_REMAIN = "Traps remain. A perfect repair needs other openings. Try some, or type next."
 LAST_TOWN = 2**63 - 1
 USUAL_TOWNS = [*range(1, 31), LAST_TOWN]
 RECORDED = dict(line.split(": ") for line in Path(__file__).with_name("towns.txt").read_text().splitlines())
@@ -33,8 +37,14 @@ def ahead(junction, heading):
     return (junction[0] + STEPS[heading][0], junction[1] + STEPS[heading][1])
 
 
+@cache
 def after(lane, move):
     return (ahead(*lane), lane[1] if move == "s" else RIGHT_OF[lane[1]])
+
+
+@cache
+def opposite(lane):
+    return (ahead(*lane), RIGHT_OF[RIGHT_OF[lane[1]]])
 
 
 def junction_named(name):
@@ -76,7 +86,7 @@ class Town:
                 if building != " ":
                     self.doors[building] = (start, heading)
 
-        self.open = self.lanes.intersection(self.stretches)
+        self.open = frozenset(self.lanes.intersection(self.stretches))
         self.next_lanes = {lane: {after(lane, "s"), after(lane, "r")} & self.lanes for lane in self.lanes}
         self.depot = self.doors.pop("@")
         self.reached = reached = self.reached_from(self.depot)
@@ -96,6 +106,37 @@ class Town:
         closed = " ".join(lane_name(stretch) for stretch in self.stretches if stretch not in self.open)
         corner = name_of(ahead(*self.stretches[-1]))
         return f"A1 to {corner}, depot {lane_name(self.depot)}, doors {doors}, closed {closed}"
+
+
+def survey(start, open_stretches):
+    """Returns whether the town would work with just these stretches open, and whether it would be perfect."""
+    lanes = open_stretches | {opposite(stretch) for stretch in open_stretches}
+    came_from, reached = {start.depot: []}, [start.depot]
+    for lane in reached:
+        for onward in {after(lane, "s"), after(lane, "r")} & lanes:
+            if onward not in came_from:
+                reached.append(onward)
+            came_from.setdefault(onward, []).append(lane)
+
+    served, waiting = set(), [start.depot]
+    while waiting:
+        if (lane := waiting.pop()) not in served:
+            served.add(lane)
+            waiting += came_from[lane]
+
+    works = served.issuperset(start.doors.values())
+    return works, works and served.issuperset(reached)
+
+
+@cache
+def finishes(start, opened, closures):
+    """Returns the open stretches of each perfect repair that has just these openings."""
+    widest = start.open | opened
+    if not survey(start, widest)[0]:
+        return []
+    closable = start.open - {start.depot, opposite(start.depot)}
+    repairs = [widest - set(closed) for count in range(closures + 1) for closed in combinations(closable, count)]
+    return [repair for repair in repairs if survey(start, repair)[1]]
 
 
 def follow_directions(town, printed):
@@ -170,8 +211,7 @@ def judge_doors(town, printed):
     assert len(rows) == len(town.doors)
     for row, (number, door) in zip(rows, sorted(town.doors.items())):
         street = "-".join(map(name_of, sorted([door[0], ahead(*door)])))
-        opposite = (ahead(*door), RIGHT_OF[RIGHT_OF[door[1]]])
-        assert row == [number, street, passing(door), passing(opposite), "NO" if number in town.waiting else "yes"]
+        assert row == [number, street, passing(door), passing(opposite(door)), "NO" if number in town.waiting else "yes"]
 
 
 def judge_traps(town, printed):
@@ -192,8 +232,23 @@ def judge_traps(town, printed):
     assert all(fate in fates[way_in] for way_in, fate in listed)
 
 
-def judge(overview, ask):
+def judge_hint(start, town, goals, printed):
+    if not town.waiting and not town.trapped:
+        assert printed == "There's nothing left to mend."
+    elif not goals:
+        assert printed.startswith("The surveyor")
+    else:
+        fewest = min(len(goal ^ town.open) for goal in goals)
+        steps = {step for goal in goals if len(goal ^ town.open) == fewest for step in goal ^ town.open}
+        reopenings = steps & (start.open - town.open)
+        name = lane_name(min(reopenings or steps, key=lambda step: (step[0][1], step[0][0], step[1] == "south")))
+        assert printed == "Your openings will do. Now " + (f"open {name} again." if reopenings else f"close {name}.")
+
+
+def judge(start, overview, ask):
     town = Town(overview)
+    goals = finishes(start, town.open - start.open, int(re.search(r"close (\d+) \(", overview)[1]))
+    judge_hint(start, town, goals, ask("hint"))
     judge_doors(town, ask("check"))
     judge_traps(town, ask("traps"))
     judge_van(town, town.depot, ask("drive"))
@@ -202,6 +257,8 @@ def judge(overview, ask):
     else:
         drive_round(town, overview)
     assert ("A perfect repair:" in overview) == (not town.waiting and not town.trapped)
+    assert overview.endswith(CARELESS) == bool(not town.waiting and town.trapped and goals)
+    assert overview.endswith(TRAPS_REMAIN) == bool(not town.waiting and town.trapped and not goals)
     return town
 
 
@@ -213,7 +270,7 @@ def meddle(start, openings, closures, rng, ask):
         if rng.random() < 0.1:
             answer = ask("undo")
             if history:
-                town = judge(answer, ask)
+                town = judge(start, answer, ask)
                 assert town.open == history.pop()
             else:
                 assert answer == "There's nothing to undo."
@@ -234,7 +291,7 @@ def meddle(start, openings, closures, rng, ask):
             assert answer.startswith("You have no closures left.")
         else:
             history.append(town.open)
-            town = judge(answer, ask)
+            town = judge(start, answer, ask)
             assert town.open == wanted
             opened, closed = len(wanted - start.open), len(start.open - wanted)
             assert f"open {openings} ({opened} used), close {closures} ({closed} used)." in answer
@@ -245,12 +302,30 @@ def follow_hints(start, town, openings, closures, ask):
     """At worst, each of the player's changes is put back, and then the whole allowance is spent."""
     for _ in range(len(town.open ^ start.open) + openings + closures):
         if hint := re.search(r"(open|close) \w+-\w+", ask("hint")):
-            town = judge(ask(hint[0]), ask)
+            town = judge(start, ask(hint[0]), ask)
 
     assert not town.waiting and not town.trapped
     assert ask("hint") == "There's nothing left to mend."
     assert (town.depot, town.doors) == (start.depot, start.doors)
     assert len(town.open - start.open) <= openings and len(start.open - town.open) <= closures
+    return town
+
+
+def repair_otherwise(start, town, closures, rng, ask):
+    """From a town that works, moves an opening to where it still does, and spends the closures at random."""
+    moved = [
+        start.open | town.open - {dropped} | {added}
+        for dropped in sorted(town.open - start.open)
+        for added in start.stretches
+        if added not in start.open
+    ]
+    wanted = rng.choice([streets for streets in dict.fromkeys(moved) if survey(start, streets)[0]])
+    wanted -= set(rng.sample(sorted(start.open - {start.depot, opposite(start.depot)}), closures))
+
+    # Putting stretches back comes first, to free the allowance.
+    for stretch in sorted(wanted ^ town.open, key=lambda stretch: (stretch in wanted ^ start.open, stretch)):
+        town = judge(start, ask(f"{'open' if stretch in wanted else 'close'} {lane_name(stretch)}"), ask)
+    return town
 
 
 def play(number):
@@ -271,7 +346,8 @@ def play(number):
 
     overview = ask("")
     openings, closures = map(int, re.search(r"open (\d+) .*close (\d+) ", overview).groups())
-    start = judge(overview, ask)
+    start = Town(overview)
+    judge(start, overview, ask)
     assert start.waiting
     if number in USUAL_TOWNS:
         found = f"open {openings}, close {closures}, {start.summary()}"
@@ -288,7 +364,11 @@ def play(number):
 
     town = meddle(start, openings, closures, rng, ask)
     drive_at_random(town, rng, ask)
-    follow_hints(start, town, openings, closures, ask)
+    town = follow_hints(start, town, openings, closures, ask)
+
+    for _ in range(2):
+        town = repair_otherwise(start, town, closures, rng, ask)
+        town = follow_hints(start, town, openings, closures, ask)
 
     if number == LAST_TOWN:
         assert "This is the last town." in ask("next")
