@@ -5,8 +5,9 @@ import ./grid { Lane, Move, Stretch, is_move }
 import ./map { Marks }
 import ./puzzle { Puzzle }
 import ./report
-import ./roadworks { Change, Refusal, Roadworks, differs }
+import ./roadworks { Change, Refusal, Roadworks }
 import ./survey { Survey }
+import ./town { differs }
 import ./towns { TownNumber }
 
 pub const welcome = """

@@ -1,4 +1,6 @@
 // A town to repair. No Puzzle can exist without a repair that fits its allowance.
+part proofs/puzzle
+
 import ./grid { Stretch }
 import ./survey { Survey }
 import ./town { Town }

@@ -3,9 +3,9 @@ part proofs/roadworks
 
 import ./finish { nearest_finishes }
 import ./grid { Lane, Stretch }
-import ./puzzle { Allowance, Puzzle, cost, is_within, only_in }
+import ./puzzle { Allowance, Puzzle, cost, cost_of_opening, is_within, list_only_in, only_in }
 import ./streets { same_streets_connect }
-import ./town { Town }
+import ./town { Town, differs }
 
 pub type Roadworks { pub readonly puzzle: Puzzle, pub readonly town: Town, history: List<Town> }
   claim is_within(@puzzle.allowance, @puzzle.town, @town)
@@ -137,10 +137,6 @@ fn Roadworks.change_toward(self, goals: [Town]) -> Change? {
 
   stretch = try left.min_by(part => (not own.has(part), now.is_open(part)))
   Change { work: if now.is_open(stretch) { :close } else { :open }, stretch }
-}
-
-pub spec fn differs(a: Town, b: Town, stretch: Stretch) -> Bool {
-  a.streets.open.has(stretch) != b.streets.open.has(stretch)
 }
 
 fn differences(a: Town, b: Town) -> List<Stretch> {

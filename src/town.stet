@@ -35,6 +35,10 @@ pub spec fn Town.always_has_way_home(self) -> Bool {
   }
 }
 
+pub spec fn differs(a: Town, b: Town, stretch: Stretch) -> Bool {
+  a.streets.open.has(stretch) != b.streets.open.has(stretch)
+}
+
 // The town with each of these stretches opened if it was closed, and closed if it was open.
 pub fn Town.changed(self, changes: [Stretch]) -> Town {
   claim result.depot == @depot and result.doors == @doors
