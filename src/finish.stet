@@ -1,44 +1,151 @@
 // Finds the ways to make a repair perfect without touching the player's openings.
-import ./grid { Stretch }
-import ./puzzle { Puzzle, cost }
+part proofs/finish
+
+import ./grid { Lane, Stretch }
+import ./puzzle { Puzzle, cost, cost_of_opening, counts_no_more, is_within, list_only_in, only_in }
+import ./streets { more_streets_connect }
 import ./survey { Survey }
-import ./town { Town }
+import ./town { Town, differs }
+
+// Whether the goal is a perfect repair, within the allowance, that has just this town's openings.
+pub spec fn is_finish(puzzle: Puzzle, town: Town, goal: Town) -> Bool {
+  goal.works()
+    and goal.is_trap_free()
+    and is_within(puzzle.allowance, puzzle.town, goal)
+    and every stretch: Stretch {
+      puzzle.town.streets.open.has(stretch) or not differs(town, goal, stretch)
+    }
+}
+
+pub spec fn has_finish(puzzle: Puzzle, town: Town) -> Bool {
+  any goal: Town { is_finish(puzzle, town, goal) }
+}
+
+// How many changes it takes to turn one town into the other.
+pub spec fn distance(a: Town, b: Town) -> Int {
+  only_in(a.streets.open, b.streets.open) + only_in(b.streets.open, a.streets.open)
+}
+
+pub spec fn is_nearest_finish(puzzle: Puzzle, town: Town, goal: Town) -> Bool {
+  is_finish(puzzle, town, goal) and every other: Town {
+    if is_finish(puzzle, town, other) { distance(town, goal) <= distance(town, other) }
+  }
+}
+
+pub spec fn has_same_streets(a: Town, b: Town) -> Bool {
+  every stretch: Stretch { not differs(a, b, stretch) }
+}
+
+pub spec fn is_listed(goal: Town, towns: [Town]) -> Bool {
+  any town in towns { has_same_streets(town, goal) }
+}
 
 // The finishes that take the fewest changes from the town as it stands.
 pub fn nearest_finishes(puzzle: Puzzle, town: Town) -> List<Town> {
+  proved require is_within(puzzle.allowance, puzzle.town, town)
+  claim every goal in result { is_nearest_finish(puzzle, town, goal) }
+  claim every goal: Town {
+    if is_nearest_finish(puzzle, town, goal) { is_listed(goal, result) }
+  }
+
+  claim result.is_empty() == not has_finish(puzzle, town)
+
   all = finishes(puzzle, town)
+  prove every found in all {
+    every goal: Town {
+      if has_same_streets(found, goal) { distance(town, found) == distance(town, goal) }
+    }
+  } by {
+    same_streets_are_as_far(town, found, goal)
+  }
+
   fewest = all.map(goal => change_count(town, goal)).min() else return []
   all.filter(goal => change_count(town, goal) == fewest)
 }
 
 fn change_count(town: Town, goal: Town) -> Int {
+  claim result == distance(town, goal)
+
   needed = cost(town, goal)
   needed.openings + needed.closures
 }
 
-// Every perfect repair within the allowance that has just this town's openings. One with a needless
-// closure counts too, since the player may have made that closure already.
+// A finish with a needless closure counts too, since the player may have made that closure already.
 pub fn finishes(puzzle: Puzzle, town: Town) -> List<Town> {
-  closable = puzzle.town.streets.open.keys().filter(stretch => stretch != town.depot.stretch())
+  proved require is_within(puzzle.allowance, puzzle.town, town)
+  claim every goal in result { is_finish(puzzle, town, goal) }
+  claim every goal: Town {
+    if is_finish(puzzle, town, goal) { is_listed(goal, result) }
+  }
+
+  claim result.is_empty() == not has_finish(puzzle, town)
+
+  (reopened, closable) = (without_closures(puzzle, town), closable_stretches(puzzle))
+  found = finishes_by_closing(puzzle, reopened, closable)
+  proof reopening_loses_no_finish(found, puzzle, town, reopened, closable)
+  prove if not found.is_empty() { is_finish(puzzle, town, found[0]) }
+  found
+}
+
+fn closable_stretches(puzzle: Puzzle) -> List<Stretch> {
+  claim result.all_distinct(stretch => stretch)
+  claim every stretch: Stretch { result.has(stretch) == is_closable(puzzle, stretch) }
+
+  puzzle.town.streets.open.keys().filter(stretch => stretch != puzzle.town.depot.stretch())
+}
+
+fn without_closures(puzzle: Puzzle, town: Town) -> Town {
+  proved require is_within(puzzle.allowance, puzzle.town, town)
+  claim is_within(puzzle.allowance, puzzle.town, result) and is_reopened(puzzle, town, result)
+
+  start = puzzle.town.streets.open
   var reopened = town
-  for stretch in closable {
+  for stretch in start {
+    invariant every other: Stretch {
+      reopened.streets.open.has(other)
+        == (town.streets.open.has(other) or (start.has(other) and not _rest.has(other)))
+    }
+
     if not reopened.streets.is_open(stretch) { reopened.streets.toggle(stretch) }
   }
 
-  finishes_by_closing(puzzle, reopened, closable)
+  proof counts_no_more(reopened.streets.open, start, town.streets.open, start)
+  proof counts_no_more(start, reopened.streets.open, start, town.streets.open)
+  reopened
 }
 
 // Tries each set of these open stretches that the allowance has room for.
 fn finishes_by_closing(puzzle: Puzzle, town: Town, closable: [Stretch]) -> List<Town> {
+  proved require is_within(puzzle.allowance, puzzle.town, town)
+  proved require can_close(puzzle, town, closable)
+  claim every goal in result { is_finish(puzzle, town, goal) }
+  claim has_all_finishes(result, puzzle, town, closable)
+  decreases closable.size
+
   // No closure brings a door back, which rules out most of the sets.
   survey = Survey(town)
-  if not survey.serves_every_door() { return [] }
+  if not survey.serves_every_door() {
+    proof closures_serve_no_door(puzzle, town, closable)
+    return []
+  }
 
   var found: List<Town> = if survey.is_trap_free() { [town] } else { [] }
-  if cost(puzzle.town, town).closures == puzzle.allowance.closures { return found }
+  proof finds_the_town_itself(found, puzzle, town)
+  if cost(puzzle.town, town).closures == puzzle.allowance.closures {
+    proof no_room_to_close(found, puzzle, town, closable)
+    return found
+  }
 
   for index, stretch in closable {
-    found += finishes_by_closing(puzzle, town.changed([stretch]), closable[..index])
+    invariant every goal in found { is_finish(puzzle, town, goal) }
+    invariant has_all_finishes(found, puzzle, town, closable[..index])
+
+    var closed = town
+    closed.streets.toggle(stretch)
+    proof cost_of_opening(puzzle.town.streets.open, closed.streets.open, town.streets.open, stretch)
+    more = finishes_by_closing(puzzle, closed, closable[..index])
+    proof finds_with_and_without(found, more, puzzle, town, closed, closable, index)
+    found += more
   }
 
   found

@@ -2,9 +2,9 @@
 import unicode
 import ./directions { describe_route, door_list }
 import ./drive { TestDrive }
-import ./finish { finishes }
+import ./finish { finishes, has_finish }
 import ./grid { Lane }
-import ./puzzle { Puzzle }
+import ./puzzle { Puzzle, is_within }
 import ./reach { Reach }
 import ./round { delivery_round }
 import ./streets { Streets }
@@ -12,6 +12,7 @@ import ./survey { Survey, Trap, no_traps_means_a_way_home }
 
 // The doors that are still waiting or, once there are none, the delivery round.
 pub fn verdict(puzzle: Puzzle, survey: Survey) -> List<Text> {
+  proved require is_within(puzzle.allowance, puzzle.town, survey.town)
   claim if survey.town.works() {
     result.size > 0 and result[0].starts_with("Every door is served.")
   } else {
@@ -25,6 +26,8 @@ pub fn verdict(puzzle: Puzzle, survey: Survey) -> List<Text> {
   claim result[result.size - 1].starts_with("A perfect repair")
     == (survey.town.works() and survey.town.is_trap_free())
 
+  claim if survey.town.works() { result[result.size - 1] == outlook(puzzle, survey) }
+
   town = survey.town
   round = delivery_round(town) else return ["Not served: {door_list(waiting_doors(survey))}."]
 
@@ -32,17 +35,26 @@ pub fn verdict(puzzle: Puzzle, survey: Survey) -> List<Text> {
     "Every door is served. The town works! The round is {round.size - 1} stretches long:",
   ]
   lines += describe_route(town, round)
-  lines.push(
-    if survey.is_trap_free() {
-      "A perfect repair: the van can't be trapped anywhere. Type next for a new town."
-    } else if finishes(puzzle, town).is_empty() {
-      "Traps remain. A perfect repair needs other openings. Try some, or type next."
-    } else {
-      "A careless driver could still be trapped. Type traps to see where, or next."
-    }
-  )
-
+  lines.push(outlook(puzzle, survey))
   lines
+}
+
+// The last line of the verdict on a town that works.
+fn outlook(puzzle: Puzzle, survey: Survey) -> Text {
+  proved require is_within(puzzle.allowance, puzzle.town, survey.town)
+  claim result.starts_with("A perfect repair") == survey.town.is_trap_free()
+  claim result.starts_with("Traps remain")
+    == (not survey.town.is_trap_free() and not has_finish(puzzle, survey.town))
+  claim result.starts_with("A careless driver")
+    == (not survey.town.is_trap_free() and has_finish(puzzle, survey.town))
+
+  if survey.is_trap_free() {
+    "A perfect repair: the van can't be trapped anywhere. Type next for a new town."
+  } else if finishes(puzzle, survey.town).is_empty() {
+    "Traps remain. A perfect repair needs other openings. Try some, or type next."
+  } else {
+    "A careless driver could still be trapped. Type traps to see where, or next."
+  }
 }
 
 fn waiting_doors(survey: Survey) -> List<Int> {

@@ -2,9 +2,8 @@
 part proofs/roadworks
 
 import ./finish { nearest_finishes }
-import ./grid { Lane, Stretch }
+import ./grid { Stretch }
 import ./puzzle { Allowance, Puzzle, cost, cost_of_opening, is_within, list_only_in, only_in }
-import ./streets { same_streets_connect }
 import ./town { Town, differs }
 
 pub type Roadworks { pub readonly puzzle: Puzzle, pub readonly town: Town, history: List<Town> }

@@ -128,8 +128,8 @@ pub proof fn connections_join(streets: Streets, a: Lane, b: Lane, c: Lane) {
   }
 }
 
-// Where the van can go doesn't depend on the order in which the stretches were opened.
-pub proof fn same_streets_connect(a: Streets, b: Streets, first: Lane, last: Lane) {
-  require every stretch: Stretch { a.open.has(stretch) == b.open.has(stretch) }
+// Opening more stretches, in whatever order, takes no route away.
+pub proof fn more_streets_connect(a: Streets, b: Streets, first: Lane, last: Lane) {
+  require every stretch in a.open { b.open.has(stretch) }
   claim if a.connects(first, last) { b.connects(first, last) }
 }

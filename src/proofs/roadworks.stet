@@ -26,24 +26,6 @@ proof fn repair_leaves_room(works: Roadworks, stretch: Stretch) {
   }
 }
 
-proof fn same_streets_are_perfect(repaired: Town, town: Town) {
-  require repaired.works() and repaired.is_trap_free()
-  require town.depot == repaired.depot and town.doors == repaired.doors
-  require every stretch: Stretch { not differs(town, repaired, stretch) }
-  claim town.works() and town.is_trap_free()
-
-  // Each town has the other's routes, both out from the depot and back to it.
-  prove every lane: Lane {
-    town.streets.connects(town.depot, lane) == repaired.streets.connects(town.depot, lane)
-      and town.streets.connects(lane, town.depot) == repaired.streets.connects(lane, town.depot)
-  } by {
-    same_streets_connect(town.streets, repaired.streets, town.depot, lane)
-    same_streets_connect(repaired.streets, town.streets, town.depot, lane)
-    same_streets_connect(town.streets, repaired.streets, lane, town.depot)
-    same_streets_connect(repaired.streets, town.streets, lane, town.depot)
-  }
-}
-
 spec fn Roadworks.steps_left(self) -> Int {
   (now, goal) = (@town.streets.open, @puzzle.repaired.streets.open)
   only_in(now, goal) + only_in(goal, now)
