@@ -1,6 +1,7 @@
 // A game in progress. Each command is answered with the lines to print.
 import ./command { Command }
 import ./drive { TestDrive }
+import ./finish { has_finish }
 import ./grid { Lane, Move, Stretch, is_move }
 import ./map { Marks }
 import ./puzzle { Puzzle }
@@ -137,6 +138,10 @@ fn Game.steer(edit self, moves: [Move]) -> List<Text> {
 }
 
 fn Game.hint(self) -> Text {
+  claim result.starts_with("There's nothing left") == @works.is_perfect()
+  claim result.starts_with("Your openings will do")
+    == (has_finish(@works.puzzle, @works.town) and not @works.is_perfect())
+
   step = @works.next_step() else return "There's nothing left to mend."
   advice = "{step.change.work.name} {step.change.stretch.name()}"
   puts_back = @works.changed_stretches().has(step.change.stretch)

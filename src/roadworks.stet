@@ -1,9 +1,13 @@
 // The player's changes to a puzzle's town.
 part proofs/roadworks
 
-import ./finish { nearest_finishes }
+import ./finish {
+  distance, has_finish, is_finish, is_nearest_finish, nearest_finishes, same_streets_are_perfect,
+}
 import ./grid { Stretch }
-import ./puzzle { Allowance, Puzzle, cost, cost_of_opening, is_within, list_only_in, only_in }
+import ./puzzle {
+  Allowance, Puzzle, cost, cost_of_opening, counts_no_more, is_within, list_only_in, only_in,
+}
 import ./town { Town, differs }
 
 pub type Roadworks { pub readonly puzzle: Puzzle, pub readonly town: Town, history: List<Town> }
@@ -106,36 +110,89 @@ pub fn Roadworks.changed_stretches(self) -> List<Stretch> {
   differences(@town, @puzzle.town)
 }
 
+pub spec fn Roadworks.is_perfect(self) -> Bool { @town.works() and @town.is_trap_free() }
+
+// Whether some nearest finish has this stretch the other way.
+pub spec fn Roadworks.is_finishing_step(self, stretch: Stretch) -> Bool {
+  any goal: Town {
+    is_nearest_finish(@puzzle, @town, goal) and differs(@town, goal, stretch)
+  }
+}
+
+// Reopening comes before closing. Then the first junction decides, and then east comes before
+// south.
+pub spec fn Roadworks.is_hinted_before(self, a: Stretch, b: Stretch) -> Bool {
+  if @town.streets.open.has(a) != @town.streets.open.has(b) { return @town.streets.open.has(b) }
+  if a.first.row != b.first.row { return a.first.row < b.first.row }
+  if a.first.column != b.first.column { return a.first.column < b.first.column }
+  a.second.column > b.second.column
+}
+
 // The next step toward a nearest finish or, if there's no finish, toward the puzzle's own repair.
 pub fn Roadworks.next_step(self) -> Step? {
+  claim (result is none) == @is_perfect()
   claim if result is some(step) {
-    @objection(step.change) is none
-  } else {
-    @town.works() and @town.is_trap_free()
+    @objection(step.change) is none and (step.aim is :finish) == has_finish(@puzzle, @town)
   }
 
   claim if result is some(step) and step.aim is :surveyors_repair {
     differs(@town, @puzzle.repaired, step.change.stretch)
   }
 
+  claim if result is some(step) and step.aim is :finish {
+    @is_finishing_step(step.change.stretch) and every other: Stretch {
+      if @is_finishing_step(other) { not @is_hinted_before(other, step.change.stretch) }
+    }
+  }
+
+  // Openings that will do are never taken back, or added to.
+  claim if result is some(step) and has_finish(@puzzle, @town) {
+    @puzzle.town.streets.open.has(step.change.stretch)
+  }
+
   nearest = nearest_finishes(@puzzle, @town)
+  prove if @is_perfect() { is_finish(@puzzle, @town, @town) }
   if nearest.is_empty() {
     return Step { change: try @change_toward([@puzzle.repaired]), aim: :surveyors_repair }
   }
 
-  Step { change: try @change_toward(nearest), aim: :finish }
+  change = try @change_toward(nearest)
+  proof first_step_finishes(self, nearest, change.stretch)
+  Step { change, aim: :finish }
 }
 
 // The first change that any of these repairs calls for. The player's other changes are put back
 // first, to free the allowance, and openings come before closures. Ties go by reading order.
 fn Roadworks.change_toward(self, goals: [Town]) -> Change? {
-  (own, now) = (@changed_stretches(), @town.streets)
+  proved require goals.size > 0
+  proved require every goal in goals {
+    goal.works() and goal.is_trap_free() and is_within(@puzzle.allowance, @puzzle.town, goal)
+  }
+
+  claim if result is some(change) {
+    @objection(change) is none and @is_first_step(goals, change.stretch)
+  } else {
+    @is_perfect()
+  }
+
+  now = @town.streets
   left = now.stretches().filter(part => {
     goals.any(goal => goal.streets.is_open(part) != now.is_open(part))
   })
 
-  stretch = try left.min_by(part => (not own.has(part), now.is_open(part)))
-  Change { work: if now.is_open(stretch) { :close } else { :open }, stretch }
+  prove every part: Stretch { left.has(part) == @is_step(goals, part) }
+  proof if left.is_empty() { same_streets_are_perfect(goals[0], @town) }
+  stretch = try left.min_by(part => @rank(part))
+  prove @is_first_step(goals, stretch)
+  change = Change { work: if now.is_open(stretch) { :close } else { :open }, stretch }
+  proof first_step_is_accepted(self, goals, change)
+  change
+}
+
+fn Roadworks.rank(self, stretch: Stretch) -> (Bool, Bool, Int, Int, Int) {
+  is_open = @town.streets.is_open(stretch)
+  is_untouched = is_open == @puzzle.town.streets.is_open(stretch)
+  (is_untouched, is_open, stretch.first.row, stretch.first.column, stretch.second.row)
 }
 
 fn differences(a: Town, b: Town) -> List<Stretch> {

@@ -67,7 +67,7 @@ proof fn closures_serve_no_door(puzzle: Puzzle, town: Town, closable: [Stretch])
   }
 }
 
-proof fn same_streets_are_perfect(repaired: Town, town: Town) {
+pub proof fn same_streets_are_perfect(repaired: Town, town: Town) {
   require repaired.works() and repaired.is_trap_free()
   require town.depot == repaired.depot and town.doors == repaired.doors
   require every stretch: Stretch { not differs(town, repaired, stretch) }

@@ -2,11 +2,11 @@
 part of roadworks
 
 // Once all of the player's changes are part of the repair, the allowance has room for another part.
-proof fn repair_leaves_room(works: Roadworks, stretch: Stretch) {
-  require differs(works.town, works.puzzle.repaired, stretch)
+proof fn repair_leaves_room(works: Roadworks, repair: Town, stretch: Stretch) {
+  require is_within(works.puzzle.allowance, works.puzzle.town, repair)
+  require differs(works.town, repair, stretch)
   require every other: Stretch {
-    not (differs(works.town, works.puzzle.town, other)
-      and differs(works.town, works.puzzle.repaired, other))
+    not (differs(works.town, works.puzzle.town, other) and differs(works.town, repair, other))
   }
 
   claim if works.town.streets.open.has(stretch) {
@@ -18,7 +18,7 @@ proof fn repair_leaves_room(works: Roadworks, stretch: Stretch) {
   }
 
   (start, now, goal) =
-    (works.puzzle.town.streets.open, works.town.streets.open, works.puzzle.repaired.streets.open)
+    (works.puzzle.town.streets.open, works.town.streets.open, repair.streets.open)
   if now.has(stretch) {
     pigeonhole(list_only_in(start, now) + [stretch], part => part, list_only_in(start, goal))
   } else {
@@ -26,9 +26,111 @@ proof fn repair_leaves_room(works: Roadworks, stretch: Stretch) {
   }
 }
 
-spec fn Roadworks.steps_left(self) -> Int {
-  (now, goal) = (@town.streets.open, @puzzle.repaired.streets.open)
-  only_in(now, goal) + only_in(goal, now)
+spec fn Roadworks.is_step(self, goals: [Town], stretch: Stretch) -> Bool {
+  any goal in goals { differs(@town, goal, stretch) }
+}
+
+spec fn Roadworks.is_first_step(self, goals: [Town], stretch: Stretch) -> Bool {
+  @is_step(goals, stretch) and every other: Stretch {
+    if @is_step(goals, other) { @rank(stretch) <= @rank(other) }
+  }
+}
+
+proof fn first_step_is_accepted(works: Roadworks, goals: [Town], change: Change) {
+  require every goal in goals { is_within(works.puzzle.allowance, works.puzzle.town, goal) }
+  require works.is_first_step(goals, change.stretch)
+  require (change.work is :close) == works.town.streets.open.has(change.stretch)
+  claim works.objection(change) is none
+
+  if goals.first_where(goal => differs(works.town, goal, change.stretch)) is some(repair)
+      and not differs(works.town, works.puzzle.town, change.stretch) {
+    prove every other: Stretch {
+      if differs(works.town, repair, other) { works.is_step(goals, other) }
+    }
+
+    repair_leaves_room(works, repair, change.stretch)
+  }
+}
+
+proof fn first_step_finishes(works: Roadworks, nearest: [Town], stretch: Stretch) {
+  require every goal in nearest { is_nearest_finish(works.puzzle, works.town, goal) }
+  require every goal: Town {
+    if is_nearest_finish(works.puzzle, works.town, goal) { finish.is_listed(goal, nearest) }
+  }
+
+  require works.is_first_step(nearest, stretch)
+  claim not works.is_perfect() and works.puzzle.town.streets.open.has(stretch)
+  claim works.is_finishing_step(stretch)
+  claim every other: Stretch {
+    if works.is_finishing_step(other) { not works.is_hinted_before(other, stretch) }
+  }
+
+  // A perfect repair is its own nearest finish.
+  if nearest.first_where(goal => differs(works.town, goal, stretch)) is some(repair) {
+    (now, end) = (works.town.streets.open, repair.streets.open)
+    prove list_only_in(now, end).has(stretch) or list_only_in(end, now).has(stretch)
+    prove distance(works.town, works.town) < distance(works.town, repair)
+    prove not is_finish(works.puzzle, works.town, works.town)
+  }
+
+  prove every other: Stretch {
+    if works.is_finishing_step(other) {
+      works.is_step(nearest, other) and works.puzzle.town.streets.open.has(other)
+    }
+  }
+}
+
+spec fn Roadworks.can_finish_in(self, changes: Int) -> Bool {
+  any goal: Town {
+    is_finish(@puzzle, @town, goal) and distance(@town, goal) <= changes
+  }
+}
+
+// At worst, every closure has to be moved.
+proof fn finish_is_near(works: Roadworks) {
+  claim if has_finish(works.puzzle, works.town) {
+    works.can_finish_in(2 * works.puzzle.allowance.closures)
+  }
+
+  (start, now) = (works.puzzle.town.streets.open, works.town.streets.open)
+  prove every goal: Town {
+    if is_finish(works.puzzle, works.town, goal) {
+      distance(works.town, goal) <= 2 * works.puzzle.allowance.closures
+    }
+  } by {
+    counts_no_more(now, goal.streets.open, start, goal.streets.open)
+    counts_no_more(goal.streets.open, now, start, now)
+  }
+}
+
+proof fn step_gets_nearer(before: Town, after: Town, goal: Town, stretch: Stretch) {
+  require every other: Stretch { differs(before, after, other) == (other == stretch) }
+  require differs(before, goal, stretch)
+  claim distance(after, goal) == distance(before, goal) - 1
+
+  if after.streets.open.has(stretch) {
+    cost_of_opening(goal.streets.open, before.streets.open, after.streets.open, stretch)
+  } else {
+    cost_of_opening(goal.streets.open, after.streets.open, before.streets.open, stretch)
+  }
+}
+
+proof fn finish_gets_nearer(before: Roadworks, after: Roadworks, stretch: Stretch, left: Int) {
+  require identical(before.puzzle, after.puzzle)
+  require every other: Stretch {
+    differs(before.town, after.town, other) == (other == stretch)
+  }
+
+  require before.is_finishing_step(stretch), before.can_finish_in(left)
+  claim after.can_finish_in(left - 1) and left > 0
+
+  prove every goal: Town {
+    if is_nearest_finish(before.puzzle, before.town, goal) and differs(before.town, goal, stretch) {
+      is_finish(after.puzzle, after.town, goal) and distance(after.town, goal) <= left - 1
+    }
+  } by {
+    step_gets_nearer(before.town, after.town, goal, stretch)
+  }
 }
 
 // Whatever the player has done so far, each hint is accepted, and they end in a perfect repair. The
@@ -38,19 +140,23 @@ pub fn Roadworks.follow_hints(edit self) {
   claim succeeds and @town.works() and @town.is_trap_free()
   claim identical(@puzzle, old @puzzle)
 
+  // Hints near the surveyor's repair until there's a finish, and from then on they near a finish.
+  spec most = 2 * @puzzle.allowance.closures
+  spec var left = most
   while @next_step() is some(step) {
-    decreases @steps_left()
+    invariant identical(@puzzle, old @puzzle)
+    invariant left >= 0 and (left == most or @can_finish_in(left))
+    decreases (left, distance(@town, @puzzle.repaired))
 
-    spec before = @town.streets.open
+    spec before = self
     @apply(step.change)
-    proof if step.change.work is :open {
-      cost_of_opening(
-        @puzzle.repaired.streets.open, before, @town.streets.open, step.change.stretch,
-      )
+    proof if step.aim is :finish {
+      finish_is_near(before)
+      finish_gets_nearer(before, self, step.change.stretch, left)
     } else {
-      cost_of_opening(
-        @puzzle.repaired.streets.open, @town.streets.open, before, step.change.stretch,
-      )
+      step_gets_nearer(before.town, @town, @puzzle.repaired, step.change.stretch)
     }
+
+    spec left -= Int(step.aim is :finish)
   }
 }
