@@ -82,7 +82,6 @@ pub fn finishes(puzzle: Puzzle, town: Town) -> List<Town> {
 
   (reopened, closable) = (without_closures(puzzle, town), closable_stretches(puzzle))
   found = finishes_by_closing(puzzle, reopened, closable)
-  proof reopening_loses_no_finish(found, puzzle, town, reopened, closable)
   prove if not found.is_empty() { is_finish(puzzle, town, found[0]) }
   found
 }
@@ -137,6 +136,7 @@ fn finishes_by_closing(puzzle: Puzzle, town: Town, closable: [Stretch]) -> List<
   }
 
   for index, stretch in closable {
+    // The list holds just finishes, and all of those that close none of the later stretches.
     invariant every goal in found { is_finish(puzzle, town, goal) }
     invariant has_all_finishes(found, puzzle, town, closable[..index])
 

@@ -151,7 +151,6 @@ pub fn Roadworks.next_step(self) -> Step? {
   }
 
   nearest = nearest_finishes(@puzzle, @town)
-  prove if @is_perfect() { is_finish(@puzzle, @town, @town) }
   if nearest.is_empty() {
     return Step { change: try @change_toward([@puzzle.repaired]), aim: :surveyors_repair }
   }

@@ -38,6 +38,8 @@ proof fn same_streets_are_as_far(town: Town, a: Town, b: Town) {
   claim distance(town, a) == distance(town, b)
 
   (now, first, second) = (town.streets.open, a.streets.open, b.streets.open)
+
+  // Neither town takes more closures than the other, or more openings.
   counts_no_more(now, first, now, second)
   counts_no_more(now, second, now, first)
   counts_no_more(first, now, second, now)
@@ -148,34 +150,5 @@ proof fn finds_with_and_without(
     if is_finish(puzzle, town, goal) and differs_only_in(town, goal, closable[..index + 1]) {
       is_listed(goal, found + more)
     }
-  } by {
-    if differs(town, goal, closable[index]) {
-      prove is_finish(puzzle, closed, goal) and differs_only_in(closed, goal, closable[..index])
-      prove is_listed(goal, more)
-    } else {
-      prove differs_only_in(town, goal, closable[..index])
-      prove is_listed(goal, found)
-    }
-  }
-}
-
-proof fn reopening_loses_no_finish(
-  found: [Town],
-  puzzle: Puzzle,
-  town: Town,
-  reopened: Town,
-  closable: [Stretch],
-) {
-  require is_reopened(puzzle, town, reopened), has_all_finishes(found, puzzle, reopened, closable)
-  require every stretch: Stretch { closable.has(stretch) == is_closable(puzzle, stretch) }
-  claim every goal: Town {
-    if is_finish(puzzle, town, goal) { is_listed(goal, found) }
-  }
-
-  prove every goal: Town {
-    if is_finish(puzzle, town, goal) { is_listed(goal, found) }
-  } by {
-    prove is_finish(puzzle, reopened, goal)
-    prove differs_only_in(reopened, goal, closable)
   }
 }

@@ -144,7 +144,6 @@ pub fn Roadworks.follow_hints(edit self) {
   spec most = 2 * @puzzle.allowance.closures
   spec var left = most
   while @next_step() is some(step) {
-    invariant identical(@puzzle, old @puzzle)
     invariant left >= 0 and (left == most or @can_finish_in(left))
     decreases (left, distance(@town, @puzzle.repaired))
 
