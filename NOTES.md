@@ -2,9 +2,7 @@
 
 ## Open questions
 
-- **Should `help` describe the new hints?** It still says "reveal one step of the surveyor's repair",
-  since all other answers were to stay as they are, but a hint may now finish the player's own
-  repair. "reveal one step toward a perfect repair" would cover both.
+None.
 
 ## Rules that must always hold
 
@@ -26,6 +24,11 @@
     back.
 11. In a town that works, I'm told that I need other openings if, and only if, no closures within
     the allowance would make mine perfect.
+12. No route that passes every door on the right and gets home is shorter than the round that I'm
+    shown.
+13. Par is honest: following `hint par` always gets me there, and no perfect repair within the
+    allowance beats it.
+14. Nothing that I type makes a town's kept result worse.
 
 ## Other rules
 
@@ -39,8 +42,8 @@
   against it. Hints, checks and test drives are free.
 - A town starts in one piece, with at least one trap, and with every door on an open stretch. No
   two doors are on the same side of the same stretch.
-- The round goes to the nearest waiting door each time. It needn't be the shortest, and may pass the
-  depot on its way.
+- Of two equally short rounds, the one printed goes straight where they first differ. It may pass the
+  depot on its way, and calls at each door when it first passes it on the right.
 - A change or an undo ends the test drive. A line of moves with a left turn or a reversal in it is
   refused whole, and one that meets a closed stretch is driven as far as that.
 - A *finish* is a perfect repair, within the allowance, with exactly the openings that the player has
@@ -52,4 +55,14 @@
   with. It may then tell the player to put back a change that would have led to another.
 - A town that works but has traps gets "Traps remain" if there's no finish. If there's one, it gets
   "A careless driver", even when every closure has been spent in the wrong place.
+- *Par* is the shortest round of any perfect repair within the allowance. A repair is *at par* when
+  it's perfect and its round is that long, even with a needless change. A town with traps never is,
+  though its round may be shorter.
+- `hint par` is a step toward one of the repairs at par that take the fewest changes. Of all their
+  steps, it prefers to reopen a closure, then to close an opening, then to open, and then to close.
+  Ties go as for `hint`.
+- A town's result counts as soon as it's reached. It replaces the kept one only if it has more stars,
+  or as many and a shorter round.
+- A result is "with hints" if either hint had named a step in that town before it was reached, on any
+  visit. A later hint doesn't mark a result that's already kept.
 - Any town can be played at any time, and nothing is saved.
