@@ -128,6 +128,27 @@ test "the verdict doesn't ask for other openings if there's a finish, even with 
     .ends_with("\nA careless driver could still be trapped. Type traps to see where, or next.")
 }
 
+const par_town_4 = "town 4; open B2 C2; open D2 D3; close D3 D4"
+const par_town_9 = "town 9; open E1 F1; open D2 E2; open B3 B4; close C2 C3"
+
+// The doors that the printed round calls at, in order.
+fn calls(printed: Str) -> List<Int> {
+  lists = printed.lines().filter_map(line => line.cut_text("calling at").1)
+  lists.join(" ").words().filter_map(word => word.first_bytes(1).to_int())
+}
+
+test "the round is a shortest one, and goes straight where there's a tie" {
+  expect answer(par_town_4).contains("The round is 24 stretches long")
+  expect calls(answer(par_town_4)) == [4, 1, 2, 3]
+
+  expect answer(own_town_3).contains("The round is 24 stretches long")
+  expect answer(own_town_3).contains("2. Turn right at C2 and go south to C4")
+  expect calls(answer(own_town_3)) == [3, 4, 1, 2]
+
+  expect answer(par_town_9).contains("The round is 48 stretches long")
+  expect calls(answer(par_town_9)) == [2, 1, 6, 4, 3, 5]
+}
+
 const readme: Str = embed "../README.md"
 
 // The command that README.md puts in backticks just before these words.

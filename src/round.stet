@@ -1,11 +1,17 @@
 // Plans the delivery round of a town that works.
-import ./grid { Lane }
-import ./reach { Reach }
-import ./streets { connections_join }
+import ./grid { Lane, Move }
 import ./survey { Survey }
 import ./town { Town }
 
-// Drives to the nearest door that's still waiting, again and again, and then home.
+// All that matters about a route to the rest of the round.
+data Progress { van: Lane, waiting: List<Lane> }
+
+// How some progress was first made: in `length` moves, the last of them from entry number `via`.
+data Visit { length: Size, via: Size }
+
+// Tries ever longer routes from the depot, and keeps only the first to make each kind of progress.
+// Going straight is tried first, so of the shortest rounds it finds the one that goes straight
+// where they first differ.
 pub fn delivery_round(town: Town) -> List<Lane>? {
   claim terminates
   claim (result is not none) == town.works()
@@ -16,37 +22,32 @@ pub fn delivery_round(town: Town) -> List<Lane>? {
 
   if not Survey(town).serves_every_door() { return none }
 
-  var round: List<Lane> = [town.depot], van = town.depot
-  loop {
-    // The round so far is a route to the van, which only ever stops where it can get home.
-    invariant town.streets.is_route_between(round, town.depot, van)
-    invariant van == town.depot or town.doors.has(van)
-    decreases town.doors.count(door => not round.has(door))
-
-    ahead = Reach(town.streets, van, :outbound)
-
-    // No order of deliveries can strand the van, since it can always go by way of the depot.
-    prove every door in town.doors {
-      if van != town.depot { town.streets.connects(van, door) }
-    } by {
-      connections_join(town.streets, van, town.depot, door)
-    }
-
-    door = ahead.lanes().first_where(lane => town.doors.has(lane) and not round.has(lane)) else {
-      drive_on(edit round, ahead, town.depot)
-      return round
-    }
-
-    drive_on(edit round, ahead, door)
-    van = door
+  // A map keeps the order of insertion, so the entries from `explored` on are the queue.
+  var visits = Map<Progress, Visit>(), explored = 0
+  visits[arrive(town.doors, town.depot)] = Visit { length: 0, via: 0 }
+  while not visits.key_at(explored).is_complete(town) {
+    try_move(town, edit visits, explored, :straight)
+    try_move(town, edit visits, explored, :right)
+    explored += 1
   }
+
+  route_to(visits, explored)
 }
 
-fn drive_on(edit round: List<Lane>, ahead: Reach, goal: Lane) {
-  proved require ahead.direction is :outbound and ahead.has(goal)
-  proved require ahead.streets.is_route(round) and round[round.size - 1] == ahead.origin
-  claim ahead.streets.is_route_between(round, (old round)[0], goal)
-  claim (old round).is_prefix_of(round)
+fn Progress.is_complete(self, town: Town) -> Bool { @van == town.depot and @waiting.is_empty() }
 
-  round.extend(ahead.route(goal)[1..])
+fn arrive(waiting: [Lane], lane: Lane) -> Progress {
+  Progress { van: lane, waiting: waiting.filter(door => door != lane) }
+}
+
+fn try_move(town: Town, edit visits: Map<Progress, Visit>, from: Size, move: Move) {
+  lane = town.streets.after(visits.key_at(from).van, move) else return
+  next = arrive(visits.key_at(from).waiting, lane)
+  visit = Visit { length: visits.value_at(from).length + 1, via: from }
+  if not visits.has(next) { visits[next] = visit }
+}
+
+fn route_to(visits: Map<Progress, Visit>, last: Size) -> List<Lane> {
+  van = visits.key_at(last).van
+  if last == 0 { [van] } else { route_to(visits, visits.value_at(last).via) + [van] }
 }
