@@ -4,7 +4,7 @@ import ./drive { TestDrive }
 import ./finish { has_finish }
 import ./grid { Lane, Move, Stretch, is_move }
 import ./map { Marks }
-import ./puzzle { Puzzle }
+import ./par { Par }
 import ./report
 import ./roadworks { Change, Refusal, Roadworks }
 import ./survey { Survey }
@@ -20,14 +20,14 @@ pub const welcome = """
   serve every door. For a perfect repair, also leave it nowhere to get trapped.
   """
 
-pub type Game { number: TownNumber, works: Roadworks, trip: TestDrive }
+pub type Game { number: TownNumber, par: Par, works: Roadworks, trip: TestDrive }
   // A test drive never outlives the streets that it was driven on.
   claim identical(@trip.town, @works.town)
 
-pub fn Game.new(number: TownNumber) -> Game { Game.of_puzzle(number, towns.generate(number)) }
+pub fn Game.new(number: TownNumber) -> Game { Game.start(number, Par(towns.generate(number))) }
 
-fn Game.of_puzzle(number: TownNumber, puzzle: Puzzle) -> Game {
-  Game { number, works: Roadworks(puzzle), trip: TestDrive(puzzle.town) }
+fn Game.start(number: TownNumber, par: Par) -> Game {
+  Game { number, par, works: Roadworks(par.puzzle), trip: TestDrive(par.puzzle.town) }
 }
 
 pub fn Game.play(edit self, order: Command) -> List<Text> {
@@ -55,7 +55,7 @@ pub fn Game.play(edit self, order: Command) -> List<Text> {
   match order {
     :change(change) => @change(change)
     :undo => @undo()
-    :restart => @move_to(@number)
+    :restart => @restart()
     :map => @overview()
     :check => @check()
     :traps => @traps()
@@ -79,6 +79,7 @@ pub fn Game.overview(self) -> List<Text> {
     "Allowance: open {allowed.openings} ({used.openings} used), "
       + "close {allowed.closures} ({used.closures} used)."
   )
+  lines.push("Par: {@par.length} stretches.")
   lines += report.verdict(@works.puzzle, Survey(town))
   lines
 }
@@ -176,6 +177,12 @@ fn refusal_message(change: Change, refusal: Refusal) -> Text {
     (:over_allowance, :open) => "You have no openings left. Put one back, or undo."
     (:over_allowance, :close) => "You have no closures left. Put one back, or undo."
   }
+}
+
+fn Game.restart(edit self) -> List<Text> {
+  @works = Roadworks(@par.puzzle)
+  @trip = TestDrive(@works.town)
+  @overview()
 }
 
 fn Game.move_on(edit self) -> List<Text> {

@@ -2,15 +2,18 @@ import ./sketch { hamlet_puzzle }
 
 // Plays the commands in the sketched hamlet, and returns the answer to the last.
 fn answer(commands: Str) -> Text {
-  var game = Game.of_puzzle(1, hamlet_puzzle()), last = ""
+  var game = Game.start(1, Par(hamlet_puzzle())), last = ""
   for line in commands.split(';') { last = game.play(command.parse(line)).join("\n") }
   last
 }
 
 test "the overview follows each change and undo" {
-  expect answer("map").ends_with("open 1 (0 used), close 1 (0 used).\nNot served: door 2.")
-  expect answer("close a1 a2").ends_with("close 1 (1 used).\nNot served: doors 1 and 2.")
-  expect answer("open b2 c2").contains("open 1 (1 used), close 1 (0 used).\nEvery door is served.")
+  expect answer("map")
+    .ends_with("open 1 (0 used), close 1 (0 used).\nPar: 6 stretches.\nNot served: door 2.")
+  expect answer("close a1 a2")
+    .ends_with("close 1 (1 used).\nPar: 6 stretches.\nNot served: doors 1 and 2.")
+  expect answer("open b2 c2")
+    .contains("open 1 (1 used), close 1 (0 used).\nPar: 6 stretches.\nEvery door is served.")
   expect answer("open b2 c2; undo") == answer("map")
 }
 
@@ -147,6 +150,16 @@ test "the round is a shortest one, and goes straight where there's a tie" {
 
   expect answer(par_town_9).contains("The round is 48 stretches long")
   expect calls(answer(par_town_9)) == [2, 1, 6, 4, 3, 5]
+}
+
+test "par is printed under the allowance, and no change alters it" {
+  set_time_limit(120s)
+  (number, par) = each((1, 16), (2, 22), (3, 18), (4, 24), (5, 20), (6, 50), (9, 48), (28, 52))
+  var game = Game(number)
+  opening = Change { work: :open, stretch: game.works.town.closed_stretches()[0] }
+  for order in [Command.map, :change(opening), :undo, :restart] {
+    expect game.play(order).join("\n").contains(" used).\nPar: {par} stretches.\n")
+  }
 }
 
 const readme: Str = embed "../README.md"

@@ -34,6 +34,14 @@ pub fn delivery_round(town: Town) -> List<Lane>? {
   route_to(visits, explored)
 }
 
+// How many stretches the shortest round takes.
+pub fn round_length(town: Town) -> Size {
+  proved require town.works()
+
+  round = delivery_round(town) else panic("a town that works has a round")
+  round.size - 1
+}
+
 fn Progress.is_complete(self, town: Town) -> Bool { @van == town.depot and @waiting.is_empty() }
 
 fn arrive(waiting: [Lane], lane: Lane) -> Progress {

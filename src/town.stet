@@ -54,6 +54,10 @@ pub fn Town.changed(self, changes: [Stretch]) -> Town {
   Town { streets, depot: @depot, doors: @doors }
 }
 
+pub fn Town.closed_stretches(self) -> List<Stretch> {
+  @streets.stretches().filter(stretch => not @streets.is_open(stretch))
+}
+
 // The number of the door on this lane's right, if there's one. Doors are numbered from 1.
 pub fn Town.door_number(self, lane: Lane) -> Int? {
   claim (result is not none) == @doors.has(lane)

@@ -59,7 +59,7 @@ fn attempt(edit rng: Rng, level: Level) -> Puzzle? {
 
 // Closed stretches, each of which would lead the van into a trap if it were open.
 fn choose_lures(edit rng: Rng, sound: Town, count: Size) -> List<Stretch>? {
-  lures = closed_stretches(sound).filter(lure => not Survey(sound.changed([lure])).is_trap_free())
+  lures = sound.closed_stretches().filter(lure => not Survey(sound.changed([lure])).is_trap_free())
   if lures.size < count { none } else { rng.sample(lures, count) }
 }
 
@@ -74,7 +74,7 @@ fn choose_gaps(town: Town, sites: [Lane], count: Size) -> List<Stretch>? {
 
     // The gaps come first, since reopening all but one of them is the likeliest shortcut.
     trial = Town { ..damaged, doors: on_open_streets(damaged, sites) }
-    shortcuts = combinations(proposed + closed_stretches(town), gaps.size)
+    shortcuts = combinations(proposed + town.closed_stretches(), gaps.size)
     if shortcuts.any(openings => repairs(trial, openings)) { continue }
 
     gaps.push(gap)
@@ -87,7 +87,7 @@ fn choose_gaps(town: Town, sites: [Lane], count: Size) -> List<Stretch>? {
 // Spreads doors among the sites, so that the town can't be repaired with an opening to spare. Each
 // goes where it rules out the most shortcuts. They're returned in reading order.
 fn place_doors(broken: Town, sites: [Lane], level: Level) -> List<Lane>? {
-  var shortcuts = combinations(closed_stretches(broken), level.openings - 1)
+  var shortcuts = combinations(broken.closed_stretches(), level.openings - 1)
     .map(openings => Set.of(Survey(broken.changed(openings)).served_lanes()))
   var vacant = on_open_streets(broken, sites), doors = List<Lane>()
   for _ in 0..level.doors {
@@ -102,7 +102,7 @@ fn place_doors(broken: Town, sites: [Lane], level: Level) -> List<Lane>? {
 }
 
 fn is_easily_guessed(edit rng: Rng, town: Town, openings: Size) -> Bool {
-  closed = closed_stretches(town)
+  closed = town.closed_stretches()
   var lucky = 0
   for _ in 0..100 {
     if repairs(town, rng.sample(closed, openings)) { lucky += 1 }
@@ -117,10 +117,6 @@ fn repairs(town: Town, openings: [Stretch]) -> Bool {
 
 fn on_open_streets(town: Town, lanes: [Lane]) -> List<Lane> {
   lanes.filter(lane => town.streets.is_open(lane.stretch()))
-}
-
-fn closed_stretches(town: Town) -> List<Stretch> {
-  town.streets.stretches().filter(stretch => not town.streets.is_open(stretch))
 }
 
 fn combinations(stretches: [Stretch], count: Int) -> List<List<Stretch>> {

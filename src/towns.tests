@@ -20,6 +20,6 @@ test "a town of each level is found, and takes every opening that it allows" {
   expect on_open_streets(town, town.doors) == town.doors and cut_off_junctions(town) == 0
   expect not Survey(town).is_trap_free()
 
-  shortcuts = combinations(closed_stretches(town), puzzle.allowance.openings - 1)
+  shortcuts = combinations(town.closed_stretches(), puzzle.allowance.openings - 1)
   expect not shortcuts.any(openings => repairs(town, openings))
 }

@@ -1,0 +1,34 @@
+import ./puzzle { Allowance, cost }
+import ./sketch { hamlet, stretch }
+import ./towns
+
+// Adds the perfect repairs that change any of these stretches, skipping nothing that's allowed.
+fn try_everything(puzzle: Puzzle, town: Town, stretches: [Stretch], edit found: List<Town>) {
+  if not puzzle.allowance.covers(cost(puzzle.town, town)) { return }
+  survey = Survey(town)
+  if survey.serves_every_door() and survey.is_trap_free() { found.push(town) }
+  for index, part in stretches {
+    try_everything(puzzle, town.changed([part]), stretches[..index], edit found)
+  }
+}
+
+fn expect_true_par(puzzle: Puzzle) {
+  var perfect = List<Town>()
+  try_everything(puzzle, puzzle.town, puzzle.town.streets.stretches(), edit perfect)
+
+  par = Par(puzzle)
+  expect perfect.map(town => round_length(town)).min() == par.length
+  best = perfect.filter(town => round_length(town) == par.length)
+  expect par.repairs.size == best.size and best.all(town => par.repairs.has(town))
+}
+
+test "par and its repairs are those that trying every repair finds" {
+  expect_true_par(towns.generate(each(1, 2, 3, 4, 5)))
+}
+
+test "a repair at par may have needless openings and closures" {
+  allowance = Allowance { openings: each(1, 2, 4), closures: each(1, 2, 8) }
+  puzzle = Puzzle.checked(hamlet(), allowance, [stretch("B2 C2"), stretch("C2 C3")])
+    else panic("not a repair")
+  expect_true_par(puzzle)
+}
