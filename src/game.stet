@@ -80,7 +80,7 @@ pub fn Game.overview(self) -> List<Text> {
       + "close {allowed.closures} ({used.closures} used)."
   )
   lines.push("Par: {@par.length} stretches.")
-  lines += report.verdict(@works.puzzle, Survey(town))
+  lines += report.verdict(@par, Survey(town))
   lines
 }
 
@@ -90,7 +90,7 @@ fn Game.draw(self, van: Lane, arrows: [Lane]) -> List<Text> {
 
 fn Game.check(self) -> List<Text> {
   survey = Survey(@works.town)
-  [report.door_table(survey)] + report.verdict(@works.puzzle, survey)
+  [report.door_table(survey)] + report.verdict(@par, survey)
 }
 
 fn Game.traps(self) -> List<Text> {

@@ -78,7 +78,7 @@ const own_town_5 = "town 5; open A1 B1; open C2 C3"
 
 test "a hint finishes the player's own repair" {
   expect answer("{own_town_3}; hint") == "Your openings will do. Now close C3-D3."
-  expect answer("{own_town_3}; close C3 D3").contains("A perfect repair:")
+  expect answer("{own_town_3}; close C3 D3").ends_with(over_par(6))
   expect answer("{own_town_3}; close C3 D3; hint") == "There's nothing left to mend."
 }
 
@@ -103,7 +103,7 @@ test "a hint heads for the nearest finish, which may keep a needless closure" {
   opened = "town 9; open E1 F1; open D2 E2; open B3 B4"
   expect answer("{opened}; hint") == "Your openings will do. Now close C2-C3."
   expect answer("{opened}; close E4 E5; hint") == "Your openings will do. Now close C2-C3."
-  expect answer("{opened}; close E4 E5; close C2 C3").contains("A perfect repair:")
+  expect answer("{opened}; close E4 E5; close C2 C3").ends_with(over_par(2))
 }
 
 test "a tie between steps goes to the first junction, and then to the stretch going east" {
@@ -131,6 +131,14 @@ test "the verdict doesn't ask for other openings if there's a finish, even with 
     .ends_with("\nA careless driver could still be trapped. Type traps to see where, or next.")
 }
 
+const careless = "\nA careless driver could still be trapped. Type traps to see where, or next."
+const at_par = "\nA perfect repair, and at par. Type next for a new town."
+
+fn over_par(excess: Int) -> Text {
+  "\nA perfect repair, but {excess} stretches over par. Look for a shorter one, or type next."
+}
+
+const own_town_6 = "town 6; open B1 C1; open D2 E2; open A3 A4"
 const par_town_4 = "town 4; open B2 C2; open D2 D3; close D3 D4"
 const par_town_9 = "town 9; open E1 F1; open D2 E2; open B3 B4; close C2 C3"
 
@@ -160,6 +168,21 @@ test "par is printed under the allowance, and no change alters it" {
   for order in [Command.map, :change(opening), :undo, :restart] {
     expect game.play(order).join("\n").contains(" used).\nPar: {par} stretches.\n")
   }
+}
+
+test "the verdict on a perfect repair says how it compares with par" {
+  expect answer(par_town_4 + each("", "; check", "; map")).ends_with(at_par)
+  expect answer("town 1; open D3 D4; close B2 C2").ends_with(over_par(2))
+}
+
+test "a repair is still at par with a needless change" {
+  expect answer("{par_town_9}; close E1 E2").ends_with(at_par)
+}
+
+test "a town with traps is never at par, however short its round" {
+  (commands, length) = each(("town 1; open D3 D4", 16), (own_town_6, 42))
+  printed = answer(commands)
+  expect printed.contains("The round is {length} stretches long") and printed.ends_with(careless)
 }
 
 const readme: Str = embed "../README.md"

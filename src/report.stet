@@ -4,15 +4,16 @@ import ./directions { describe_route, door_list }
 import ./drive { TestDrive }
 import ./finish { finishes, has_finish }
 import ./grid { Lane }
-import ./puzzle { Puzzle, is_within }
+import ./par { Par }
+import ./puzzle { is_within }
 import ./reach { Reach }
-import ./round { delivery_round }
+import ./round { delivery_round, round_length }
 import ./streets { Streets }
 import ./survey { Survey, Trap, no_traps_means_a_way_home }
 
 // The doors that are still waiting or, once there are none, the delivery round.
-pub fn verdict(puzzle: Puzzle, survey: Survey) -> List<Text> {
-  proved require is_within(puzzle.allowance, puzzle.town, survey.town)
+pub fn verdict(par: Par, survey: Survey) -> List<Text> {
+  proved require is_within(par.puzzle.allowance, par.puzzle.town, survey.town)
   claim if survey.town.works() {
     result.size > 0 and result[0].starts_with("Every door is served.")
   } else {
@@ -26,7 +27,7 @@ pub fn verdict(puzzle: Puzzle, survey: Survey) -> List<Text> {
   claim result[result.size - 1].starts_with("A perfect repair")
     == (survey.town.works() and survey.town.is_trap_free())
 
-  claim if survey.town.works() { result[result.size - 1] == outlook(puzzle, survey) }
+  claim if survey.town.works() { result[result.size - 1] == outlook(par, survey) }
 
   town = survey.town
   round = delivery_round(town) else return ["Not served: {door_list(waiting_doors(survey))}."]
@@ -35,22 +36,27 @@ pub fn verdict(puzzle: Puzzle, survey: Survey) -> List<Text> {
     "Every door is served. The town works! The round is {round.size - 1} stretches long:",
   ]
   lines += describe_route(town, round)
-  lines.push(outlook(puzzle, survey))
+  lines.push(outlook(par, survey))
   lines
 }
 
 // The last line of the verdict on a town that works.
-fn outlook(puzzle: Puzzle, survey: Survey) -> Text {
-  proved require is_within(puzzle.allowance, puzzle.town, survey.town)
+fn outlook(par: Par, survey: Survey) -> Text {
+  proved require is_within(par.puzzle.allowance, par.puzzle.town, survey.town)
   claim result.starts_with("A perfect repair") == survey.town.is_trap_free()
   claim result.starts_with("Traps remain")
-    == (not survey.town.is_trap_free() and not has_finish(puzzle, survey.town))
+    == (not survey.town.is_trap_free() and not has_finish(par.puzzle, survey.town))
   claim result.starts_with("A careless driver")
-    == (not survey.town.is_trap_free() and has_finish(puzzle, survey.town))
+    == (not survey.town.is_trap_free() and has_finish(par.puzzle, survey.town))
 
   if survey.is_trap_free() {
-    "A perfect repair: the van can't be trapped anywhere. Type next for a new town."
-  } else if finishes(puzzle, survey.town).is_empty() {
+    excess = round_length(survey.town) - par.length
+    if excess == 0 {
+      return "A perfect repair, and at par. Type next for a new town."
+    }
+
+    "A perfect repair, but {excess} stretches over par. Look for a shorter one, or type next."
+  } else if finishes(par.puzzle, survey.town).is_empty() {
     "Traps remain. A perfect repair needs other openings. Try some, or type next."
   } else {
     "A careless driver could still be trapped. Type traps to see where, or next."

@@ -1,19 +1,21 @@
 import ./sketch { hamlet, hamlet_puzzle, lane, streets_of, stretch }
 import ./town { Town }
 
-test "the round is printed only when every door is served" {
-  expect verdict(hamlet_puzzle(), Survey(hamlet())) == ["Not served: door 2."]
+fn hamlet_par() -> Par { Par(hamlet_puzzle()) }
 
-  working = verdict(hamlet_puzzle(), Survey(hamlet().changed([stretch("B2 C2")])))
+test "the round is printed only when every door is served" {
+  expect verdict(hamlet_par(), Survey(hamlet())) == ["Not served: door 2."]
+
+  working = verdict(hamlet_par(), Survey(hamlet().changed([stretch("B2 C2")])))
   expect working[0] == "Every door is served. The town works! The round is 6 stretches long:"
   expect working[working.size - 2].ends_with("go east to the depot.")
   expect working[working.size - 1].starts_with("A careless driver")
 }
 
 test "a repair is perfect only if it leaves no trap and serves every door" {
-  perfect = verdict(hamlet_puzzle(), Survey(hamlet().changed([stretch("B2 C2"), stretch("C2 C3")])))
+  perfect = verdict(hamlet_par(), Survey(hamlet().changed([stretch("B2 C2"), stretch("C2 C3")])))
   expect perfect[perfect.size - 1].starts_with("A perfect repair")
-  expect verdict(hamlet_puzzle(), Survey(hamlet().changed([stretch("B1 C1")])))
+  expect verdict(hamlet_par(), Survey(hamlet().changed([stretch("B1 C1")])))
     == ["Not served: door 2."]
 }
 

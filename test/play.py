@@ -256,7 +256,7 @@ def judge(start, overview, ask):
         assert re.findall(r"\d+", overview.split("Not served:")[1]) == town.waiting
     else:
         drive_round(town, overview)
-    assert ("A perfect repair:" in overview) == (not town.waiting and not town.trapped)
+    assert ("A perfect repair," in overview) == (not town.waiting and not town.trapped)
     assert overview.endswith(CARELESS) == bool(not town.waiting and town.trapped and goals)
     assert overview.endswith(TRAPS_REMAIN) == bool(not town.waiting and town.trapped and not goals)
     return town
