@@ -13,6 +13,7 @@ pub type Command =
   | drive(List<Move>)
   | steer(List<Move>)
   | hint
+  | hint_par
   | next_town
   | town(TownNumber)
   | help
@@ -35,7 +36,8 @@ pub const help = """
   traps         show where the van would become trapped
   drive s s r   test-drive from the depot, with s for straight and r for right
   s r           drive on from where the van is
-  hint          reveal one step of the surveyor's repair
+  hint          reveal one step toward a perfect repair
+  hint par      reveal one step toward a repair at par
   next          move on to the next town, or to any with town 7
   quit          stop playing
   """
@@ -55,6 +57,7 @@ pub fn parse(line: [u8]) -> Command {
     ["traps"] => :traps
     ["drive", ..] => :drive(parse_moves(words[1..]))
     ["hint"] => :hint
+    ["hint", "par"] => :hint_par
     ["next"] => :next_town
     ["town", ..] => :town(parse_town(words[1..]))
     ["help"] | ["?"] => :help

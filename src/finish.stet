@@ -50,7 +50,11 @@ pub fn nearest_finishes(puzzle: Puzzle, town: Town) -> List<Town> {
 
   claim result.is_empty() == not has_finish(puzzle, town)
 
-  all = finishes(puzzle, town)
+  nearest_of(town, finishes(puzzle, town))
+}
+
+// Of all these goals, those that take the fewest changes from the town.
+pub fn nearest_of(town: Town, all: [Town]) -> List<Town> {
   prove every found in all {
     every goal: Town {
       if has_same_streets(found, goal) { distance(town, found) == distance(town, goal) }

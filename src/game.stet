@@ -32,7 +32,15 @@ fn Game.start(number: TownNumber, par: Par) -> Game {
 
 pub fn Game.play(edit self, order: Command) -> List<Text> {
   // Looking, asking and driving are free.
-  claim if order is :map | :check | :traps | :drive(_) | :steer(_) | :hint | :help | :quit {
+  claim if order is :map
+      | :check
+      | :traps
+      | :drive(_)
+      | :steer(_)
+      | :hint
+      | :hint_par
+      | :help
+      | :quit {
     identical(@works, old @works)
   }
 
@@ -62,6 +70,7 @@ pub fn Game.play(edit self, order: Command) -> List<Text> {
     :drive(moves) => @start_drive(moves)
     :steer(moves) => @steer(moves)
     :hint => [@hint()]
+    :hint_par => [@par_hint()]
     :next_town => @move_on()
     :town(number) => @move_to(number)
     :help => [command.help]
@@ -153,6 +162,12 @@ fn Game.hint(self) -> Text {
       "The surveyor's repair differs from yours. To follow it, {advice} again."
     (:surveyors_repair, false) => "The surveyor would {advice}."
   }
+}
+
+fn Game.par_hint(self) -> Text {
+  change = @works.step_to_par(@par) else return "You're at par already."
+  again = if @works.changed_stretches().has(change.stretch) { " again" } else { "" }
+  "For par, {change.work.name} {change.stretch.name()}{again}."
 }
 
 fn Game.change(edit self, change: Change) -> List<Text> {

@@ -185,6 +185,75 @@ test "a town with traps is never at par, however short its round" {
   expect printed.contains("The round is {length} stretches long") and printed.ends_with(careless)
 }
 
+// Follows one kind of hint for as long as it names a step, and returns all that it said.
+fn Game.follow(edit self, kind: Command) -> List<Text> {
+  var said = List<Text>()
+  loop {
+    said += @play(kind)
+    words = said[said.size - 1].trim_suffix(".").words().list()
+    at = words.find_where(word => word is "open" | "close") else break
+    _ = @play(command.parse(words[at..at + 2].join(" ")))
+  }
+
+  said
+}
+
+fn game_after(commands: Str) -> Game {
+  var game = Game(1)
+  for line in commands.split(';') { _ = game.play(command.parse(line)) }
+  game
+}
+
+test "hint par has no step at par, even with a needless change" {
+  expect answer("{par_town_4}; hint par") == "You're at par already."
+  expect answer("{par_town_9}; close E1 E2; HINT  Par") == "You're at par already."
+}
+
+test "hint par reopens, takes an opening back, opens and closes, in that order" {
+  var game = game_after("{own_town_3}; close C3 D3")
+  expect game.follow(:hint_par) == [
+    "For par, open C3-D3 again.",
+    "For par, close C3-C4 again.",
+    "For par, open B2-B3.",
+    "For par, close A3-B3.",
+    "You're at par already.",
+  ]
+}
+
+test "a tie between steps to par goes to the first junction" {
+  var game = Game(5)
+  expect game.follow(:hint_par) == [
+    "For par, open A1-B1.",
+    "For par, open A3-B3.",
+    "For par, close C1-D1.",
+    "You're at par already.",
+  ]
+  expect answer("town 5; open A1 B1; open A3 B3; close D1 E1").ends_with(at_par)
+}
+
+test "hint par goes on from where plain hints end, and may leave a closure unused" {
+  set_time_limit(120s)
+  var game = Game(28)
+  _ = game.follow(:hint)
+  expect game.play(:map).join("\n").ends_with(over_par(10))
+  expect game.follow(:hint_par) == [
+    "For par, open G2-G3 again.",
+    "For par, close G1-G2 again.",
+    "For par, close B4-C4 again.",
+    "For par, open G1-H1.",
+    "For par, open C4-C5.",
+    "You're at par already.",
+  ]
+
+  printed = game.play(:map).join("\n")
+  expect printed.contains("close 2 (1 used)") and printed.ends_with(at_par)
+}
+
+test "hint par changes nothing, and doesn't end a test drive" {
+  expect answer("open b2 b3; hint par; map") == answer("open b2 b3")
+  expect answer("drive r; hint par; r") == answer("drive rr")
+}
+
 const readme: Str = embed "../README.md"
 
 // The command that README.md puts in backticks just before these words.

@@ -1,5 +1,5 @@
 // Finds a puzzle's par, and every repair that meets it.
-import ./finish { finishes }
+import ./finish { finishes, nearest_of }
 import ./grid { Stretch }
 import ./puzzle { Puzzle }
 import ./round { round_length }
@@ -26,6 +26,9 @@ pub fn Par.new(puzzle: Puzzle) -> Par {
 
   Par { puzzle, length, repairs }
 }
+
+// The repairs at par that take the fewest changes from this town.
+pub fn Par.nearest_repairs(self, town: Town) -> List<Town> { nearest_of(town, @repairs) }
 
 // The towns that work, of all those made by opening at most `room` of these closed stretches.
 fn working_openings(town: Town, closed: [Stretch], room: Size) -> List<Town> {

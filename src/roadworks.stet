@@ -5,6 +5,7 @@ import ./finish {
   distance, has_finish, is_finish, is_nearest_finish, nearest_finishes, same_streets_are_perfect,
 }
 import ./grid { Stretch }
+import ./par { Par }
 import ./puzzle {
   Allowance, Puzzle, cost, cost_of_opening, counts_no_more, is_within, list_only_in, only_in,
 }
@@ -158,6 +159,11 @@ pub fn Roadworks.next_step(self) -> Step? {
   change = try @change_toward(nearest)
   proof first_step_finishes(self, nearest, change.stretch)
   Step { change, aim: :finish }
+}
+
+// The next change toward a nearest repair at par.
+pub fn Roadworks.step_to_par(self, par: Par) -> Change? {
+  @change_toward(par.nearest_repairs(@town))
 }
 
 // The first change that any of these repairs calls for. The player's other changes are put back
