@@ -14,6 +14,7 @@ pub type Command =
   | steer(List<Move>)
   | hint
   | hint_par
+  | score
   | next_town
   | town(TownNumber)
   | help
@@ -38,6 +39,7 @@ pub const help = """
   s r           drive on from where the van is
   hint          reveal one step toward a perfect repair
   hint par      reveal one step toward a repair at par
+  score         list your best result in each town
   next          move on to the next town, or to any with town 7
   quit          stop playing
   """
@@ -58,6 +60,7 @@ pub fn parse(line: [u8]) -> Command {
     ["drive", ..] => :drive(parse_moves(words[1..]))
     ["hint"] => :hint
     ["hint", "par"] => :hint_par
+    ["score"] => :score
     ["next"] => :next_town
     ["town", ..] => :town(parse_town(words[1..]))
     ["help"] | ["?"] => :help

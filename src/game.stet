@@ -5,8 +5,11 @@ import ./finish { has_finish }
 import ./grid { Lane, Move, Stretch, is_move }
 import ./map { Marks }
 import ./par { Par }
+import ./puzzle { Puzzle }
 import ./report
 import ./roadworks { Change, Refusal, Roadworks }
+import ./round { round_length }
+import ./score { Scorecard }
 import ./survey { Survey }
 import ./town { differs }
 import ./towns { TownNumber }
@@ -20,14 +23,16 @@ pub const welcome = """
   serve every door. For a perfect repair, also leave it nowhere to get trapped.
   """
 
-pub type Game { number: TownNumber, par: Par, works: Roadworks, trip: TestDrive }
+pub type Game { number: TownNumber, par: Par, works: Roadworks, trip: TestDrive, score: Scorecard }
   // A test drive never outlives the streets that it was driven on.
   claim identical(@trip.town, @works.town)
 
-pub fn Game.new(number: TownNumber) -> Game { Game.start(number, Par(towns.generate(number))) }
+pub fn Game.new(number: TownNumber) -> Game {
+  Game.of_puzzle(number, towns.generate(number), Scorecard())
+}
 
-fn Game.start(number: TownNumber, par: Par) -> Game {
-  Game { number, par, works: Roadworks(par.puzzle), trip: TestDrive(par.puzzle.town) }
+fn Game.of_puzzle(number: TownNumber, puzzle: Puzzle, take score: Scorecard) -> Game {
+  Game { number, par: Par(puzzle), works: Roadworks(puzzle), trip: TestDrive(puzzle.town), score }
 }
 
 pub fn Game.play(edit self, order: Command) -> List<Text> {
@@ -39,6 +44,7 @@ pub fn Game.play(edit self, order: Command) -> List<Text> {
       | :steer(_)
       | :hint
       | :hint_par
+      | :score
       | :help
       | :quit {
     identical(@works, old @works)
@@ -71,6 +77,7 @@ pub fn Game.play(edit self, order: Command) -> List<Text> {
     :steer(moves) => @steer(moves)
     :hint => [@hint()]
     :hint_par => [@par_hint()]
+    :score => @score.lines()
     :next_town => @move_on()
     :town(number) => @move_to(number)
     :help => [command.help]
@@ -147,12 +154,13 @@ fn Game.steer(edit self, moves: [Move]) -> List<Text> {
   @draw(van: @trip.van(), arrows: @trip.route) + report.progress(@trip) + problem
 }
 
-fn Game.hint(self) -> Text {
+fn Game.hint(edit self) -> Text {
   claim result.starts_with("There's nothing left") == @works.is_perfect()
   claim result.starts_with("Your openings will do")
     == (has_finish(@works.puzzle, @works.town) and not @works.is_perfect())
 
   step = @works.next_step() else return "There's nothing left to mend."
+  @score.note_hint(@number)
   advice = "{step.change.work.name} {step.change.stretch.name()}"
   puts_back = @works.changed_stretches().has(step.change.stretch)
   match (step.aim, puts_back) {
@@ -164,8 +172,9 @@ fn Game.hint(self) -> Text {
   }
 }
 
-fn Game.par_hint(self) -> Text {
+fn Game.par_hint(edit self) -> Text {
   change = @works.step_to_par(@par) else return "You're at par already."
+  @score.note_hint(@number)
   again = if @works.changed_stretches().has(change.stretch) { " again" } else { "" }
   "For par, {change.work.name} {change.stretch.name()}{again}."
 }
@@ -173,7 +182,18 @@ fn Game.par_hint(self) -> Text {
 fn Game.change(edit self, change: Change) -> List<Text> {
   @works.apply(change) catch refusal { return [refusal_message(change, refusal)] }
   @trip = TestDrive(@works.town)
+  @record_result()
   @overview()
+}
+
+// Only a change can reach a new result, since an undo goes back to one that was reached before.
+fn Game.record_result(edit self) {
+  survey = Survey(@works.town)
+  if not survey.serves_every_door() { return }
+
+  round = round_length(@works.town)
+  stars = if not survey.is_trap_free() { 1 } else if round > @par.length { 2 } else { 3 }
+  @score.record(@number, stars, round, @par.length)
 }
 
 fn Game.undo(edit self) -> List<Text> {
@@ -206,6 +226,6 @@ fn Game.move_on(edit self) -> List<Text> {
 }
 
 fn Game.move_to(edit self, number: TownNumber) -> List<Text> {
-  self = Game(number)
+  self = Game.of_puzzle(number, towns.generate(number), copy @score)
   @overview()
 }

@@ -2,7 +2,7 @@ import ./sketch { hamlet_puzzle }
 
 // Plays the commands in the sketched hamlet, and returns the answer to the last.
 fn answer(commands: Str) -> Text {
-  var game = Game.start(1, Par(hamlet_puzzle())), last = ""
+  var game = Game.of_puzzle(1, hamlet_puzzle(), Scorecard()), last = ""
   for line in commands.split(';') { last = game.play(command.parse(line)).join("\n") }
   last
 }
@@ -218,6 +218,7 @@ test "hint par reopens, takes an opening back, opens and closes, in that order" 
     "For par, close A3-B3.",
     "You're at par already.",
   ]
+  expect game.play(:score)[0] == "Town 3: 3 stars, round 18, par 18, with hints."
 }
 
 test "a tie between steps to par goes to the first junction" {
@@ -252,6 +253,52 @@ test "hint par goes on from where plain hints end, and may leave a closure unuse
 test "hint par changes nothing, and doesn't end a test drive" {
   expect answer("open b2 b3; hint par; map") == answer("open b2 b3")
   expect answer("drive r; hint par; r") == answer("drive rr")
+}
+
+test "a town earns a star for working, two when it's perfect, and three at par" {
+  expect answer("town 1; score") == "Total: 0 stars."
+  expect answer("town 1; open A3 B3; hint; score") == "Total: 0 stars."
+  expect answer("town 1; open D3 D4; score") == "Town 1: 1 star, round 16, par 16.\nTotal: 1 star."
+  expect answer("town 1; open D3 D4; close B2 C2; score")
+    == "Town 1: 2 stars, round 18, par 16.\nTotal: 2 stars."
+  expect answer("{par_town_4}; hint par; score")
+    == "Town 4: 3 stars, round 24, par 24.\nTotal: 3 stars."
+}
+
+test "a hint counts only if it named a step before the result was reached" {
+  over = "town 1; open D3 D4; close B2 C2"
+  expect answer("{over}; hint; undo; close A2 B2; score")
+    .starts_with("Town 1: 3 stars, round 16, par 16.")
+  expect answer("{over}; hint par; undo; close A2 B2; score")
+    .starts_with("Town 1: 3 stars, round 16, par 16, with hints.")
+  expect answer("{over}; hint par; undo; close B2 C2; score")
+    .starts_with("Town 1: 2 stars, round 18, par 16.")
+}
+
+test "more stars beat a shorter round, and restart keeps the result" {
+  var game = game_after(own_town_6)
+  expect game.play(:score)[0] == "Town 6: 1 star, round 42, par 50."
+  for line in ["close B2 C2", "close D3 E3"] { _ = game.play(command.parse(line)) }
+  expect game.play(:score)[0] == "Town 6: 3 stars, round 50, par 50."
+  _ = game.play(:restart)
+  expect game.play(:score)[0] == "Town 6: 3 stars, round 50, par 50."
+}
+
+test "results and hints outlast undo, restart, next and town" {
+  second = "town 2; open B3 B4; close A3 B3; restart; hint; open B3 B4; close A3 B3"
+  expect answer("{second}; town 1; hint; next; town 1; open D3 D4; undo; score").lines() == [
+    "Town 1: 1 star, round 16, par 16, with hints.",
+    "Town 2: 3 stars, round 22, par 22.",
+    "Total: 4 stars.",
+  ]
+}
+
+test "score doesn't end a test drive" { expect answer("drive r; score; r") == answer("drive rr") }
+
+test "help lists both hints and the score" {
+  expect answer("help").contains(
+    each("\nhint          reveal one step toward a perfect repair\n", "\nhint par ", "\nscore ")
+  )
 }
 
 const readme: Str = embed "../README.md"
