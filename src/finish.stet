@@ -84,7 +84,8 @@ pub fn finishes(puzzle: Puzzle, town: Town) -> List<Town> {
 
   claim result.is_empty() == not has_finish(puzzle, town)
 
-  (reopened, closable) = (without_closures(puzzle, town), closable_stretches(puzzle))
+  reopened = without_closures(puzzle, town)
+  closable = closable_stretches(puzzle).filter(stretch => can_spare(reopened, stretch))
   found = finishes_by_closing(puzzle, reopened, closable)
   prove if not found.is_empty() { is_finish(puzzle, town, found[0]) }
   found
@@ -95,6 +96,11 @@ fn closable_stretches(puzzle: Puzzle) -> List<Stretch> {
   claim every stretch: Stretch { result.has(stretch) == is_closable(puzzle, stretch) }
 
   puzzle.town.streets.open.keys().filter(stretch => stretch != puzzle.town.depot.stretch())
+}
+
+// A closure that cuts off a door by itself is in no finish, so it needn't be tried with others.
+fn can_spare(town: Town, stretch: Stretch) -> Bool {
+  Survey(town.changed([stretch])).serves_every_door()
 }
 
 fn without_closures(puzzle: Puzzle, town: Town) -> Town {

@@ -54,6 +54,7 @@ spec fn is_explored(
 }
 
 fn neighbor(streets: Streets, direction: Direction, near: Lane, move: Move) -> Lane? {
+  proved require streets.is_open(near.stretch())
   claim if result is some(far) { links(streets, direction, near, far) }
 
   far = try match direction {
@@ -61,7 +62,7 @@ fn neighbor(streets: Streets, direction: Direction, near: Lane, move: Move) -> L
     :inbound => near.before(move)
   }
 
-  if streets.is_open(far.stretch()) and streets.is_open(near.stretch()) { far } else { none }
+  if streets.is_open(far.stretch()) { far } else { none }
 }
 
 fn neighbors(streets: Streets, direction: Direction, near: Lane) -> [Lane?; 2] {
@@ -69,6 +70,7 @@ fn neighbors(streets: Streets, direction: Direction, near: Lane) -> [Lane?; 2] {
     links(streets, direction, near, far) == (result[0] == far or result[1] == far)
   }
 
+  if not streets.is_open(near.stretch()) { return [none, none] }
   [neighbor(streets, direction, near, :straight), neighbor(streets, direction, near, :right)]
 }
 
@@ -80,6 +82,7 @@ pub fn Reach.new(streets: Streets, origin: Lane, direction: Direction) -> Reach 
 
   // A map keeps the order of insertion, so the entries from `explored` on are the queue.
   var visits = Map<Lane, Visit>(), explored = 0
+  visits.reserve(2 * streets.open.size)
   visits[origin] = Visit { distance: 0, via: origin }
   while explored < visits.size {
     invariant 0 <= explored <= visits.size
@@ -90,7 +93,7 @@ pub fn Reach.new(streets: Streets, origin: Lane, direction: Direction) -> Reach 
 
     proof lanes_are_few(visits.keys())
     near = visits.key_at(explored)
-    visit = Visit { distance: visits[near].distance + 1, via: near }
+    visit = Visit { distance: visits.value_at(explored).distance + 1, via: near }
     [straight, right] = neighbors(streets, direction, near)
     if straight is some(far) and not visits.has(far) { visits[far] = visit }
     if right is some(far) and not visits.has(far) { visits[far] = visit }
