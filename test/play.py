@@ -328,7 +328,8 @@ def repair_otherwise(start, town, closures, rng, ask):
     return town
 
 
-def play(number):
+def launch(number):
+    """Starts the game, and returns it with a function that types a line and reads the answer."""
     signal.alarm(60)  # An answer that's never flushed would hang both sides.
     game = subprocess.Popen(
         [os.environ["PROGRAM"], str(number)], stdin=subprocess.PIPE, stdout=subprocess.PIPE, encoding="utf-8"
@@ -344,6 +345,11 @@ def play(number):
             answer += printed
         raise AssertionError("the game ended early")
 
+    return game, ask
+
+
+def play(number):
+    game, ask = launch(number)
     overview = ask("")
     openings, closures = map(int, re.search(r"open (\d+) .*close (\d+) ", overview).groups())
     start = Town(overview)
@@ -378,7 +384,11 @@ def play(number):
     assert game.wait() == 0
 
 
-numbers = range(int(sys.argv[1]), int(sys.argv[2]) + 1) if sys.argv[1:] else USUAL_TOWNS
-for number in numbers:
-    print(f"town {number}", flush=True)
-    play(number)
+def in_each_town(usual, action):
+    for number in range(int(sys.argv[1]), int(sys.argv[2]) + 1) if sys.argv[1:] else usual:
+        print(f"town {number}", flush=True)
+        action(number)
+
+
+if __name__ == "__main__":
+    in_each_town(USUAL_TOWNS, play)

@@ -1,0 +1,114 @@
+#!/usr/bin/env python3
+"""Plays the built game for par, and judges it by its own search of every perfect repair.
+
+It makes changes at random and follows both kinds of hint. After each change it checks par, the
+round, the verdict, `hint par` and the score. With FIRST and LAST it plays that range of towns.
+"""
+import random
+import re
+import sys
+from functools import cache
+from itertools import combinations
+
+sys.dont_write_bytecode = True
+from play import Town, after, finishes, follow_directions, in_each_town, lane_name, launch, opposite, survey
+
+
+@cache
+def shortest_round(start, open_stretches):
+    """Returns the lanes of the shortest round. Of two, it takes the one whose moves are later in the alphabet."""
+    lanes = open_stretches | {opposite(stretch) for stretch in open_stretches}
+    newest, seen, home = {(start.depot, frozenset(start.doors.values())): ""}, set(), (start.depot, frozenset())
+    while home not in newest:
+        seen.update(newest)
+        longer = {}
+        for (van, waiting), moves in newest.items():
+            for move in "rs":
+                lane = after(van, move)
+                if lane in lanes and (state := (lane, waiting - {lane})) not in seen:
+                    longer[state] = max(longer.get(state, ""), moves + move)
+        newest = longer
+
+    route = [start.depot]
+    for move in newest[home]:
+        route.append(after(route[-1], move))
+    return route
+
+
+def par_hint(start, now, goals):
+    fewest = min(len(goal ^ now) for goal in goals)
+    steps = {step for goal in goals if len(goal ^ now) == fewest for step in goal ^ now}
+    for words, stretches in (
+        ("open {} again", start.open - now),
+        ("close {} again", now - start.open),
+        ("open {}", steps - now),
+        ("close {}", now),
+    ):
+        if steps & stretches:
+            first = min(steps & stretches, key=lambda step: (step[0][1], step[0][0], step[1] == "south"))
+            return f"For par, {words.format(lane_name(first))}."
+    return "You're at par already."
+
+
+def play(number):
+    game, ask = launch(number)
+    overview = ask("")
+    openings, closures = map(int, re.search(r"open (\d+) .*close (\d+) ", overview).groups())
+    start = Town(overview)
+    closed = sorted(set(start.stretches) - start.open)
+    lengths = {
+        repair: len(shortest_round(start, repair)) - 1
+        for count in range(openings + 1)
+        for opened in combinations(closed, count)
+        for repair in finishes(start, frozenset(opened), closures)
+    }
+    par = min(lengths.values())
+    goals = [repair for repair in lengths if lengths[repair] == par]
+    results = []
+
+    def judge(printed):
+        assert f" used).\nPar: {par} stretches.\n" in printed
+        town = Town(printed)
+        works, is_perfect = survey(start, town.open)
+        if works:
+            route = shortest_round(start, town.open)
+            assert follow_directions(town, printed) == route
+            results.append((1 + is_perfect + (town.open in goals), len(route) - 1))
+        if town.open in goals:
+            assert printed.endswith("\nA perfect repair, and at par. Type next for a new town.")
+        elif is_perfect:
+            excess = lengths[town.open] - par
+            assert printed.endswith(f"\nA perfect repair, but {excess} stretches over par. Look for a shorter one, or type next.")
+
+        assert ask("hint par") == par_hint(start, town.open, goals)
+        if results:
+            stars, length = min(results, key=lambda result: (-result[0], result[1]))
+            earned = "1 star" if stars == 1 else f"{stars} stars"
+            assert ask("score") == f"Town {number}: {earned}, round {length}, par {par}, with hints.\nTotal: {earned}."
+        else:
+            assert ask("score") == "Total: 0 stars."
+
+    def follow(kind):
+        for _ in range(2 * (openings + closures)):
+            if hint := re.search(r"(open|close) \w+-\w+", ask(kind)):
+                judge(ask(hint[0]))
+
+    judge(overview)
+    rng = random.Random(number)
+    closable = sorted(start.open - {start.depot, opposite(start.depot)})
+    muddles = [start.open ^ {*rng.sample(closed, openings), *rng.sample(closable, closures)} for _ in range(3)]
+    for wanted in muddles + rng.choices(sorted(lengths, key=sorted), k=3):
+        for stretch in sorted(wanted ^ start.open):
+            judge(ask(f"{'open' if stretch in wanted else 'close'} {lane_name(stretch)}"))
+        if wanted == muddles[0]:
+            follow("hint")
+        follow("hint par")
+        assert Town(ask("map")).open in goals
+        judge(ask("undo"))
+        judge(ask("restart"))
+
+    game.stdin.close()
+    assert game.wait() == 0
+
+
+in_each_town([*range(1, 14), 28], play)
