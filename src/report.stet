@@ -43,6 +43,7 @@ pub fn verdict(par: Par, survey: Survey) -> List<Text> {
 // The last line of the verdict on a town that works.
 fn outlook(par: Par, survey: Survey) -> Text {
   proved require is_within(par.puzzle.allowance, par.puzzle.town, survey.town)
+  proved require survey.town.works()
   claim result.starts_with("A perfect repair") == survey.town.is_trap_free()
   claim result.starts_with("Traps remain")
     == (not survey.town.is_trap_free() and not has_finish(par.puzzle, survey.town))

@@ -2,7 +2,7 @@
 part proofs/survey
 
 import ./grid { Lane, Move, is_move }
-import ./reach { Reach }
+import ./reach { Reach, witness }
 import ./streets { Journey, connections_join, route_connects }
 import ./town { Town }
 

@@ -13,6 +13,18 @@ pub spec fn Town.works(self) -> Bool {
   every door in @doors { @serves(door) }
 }
 
+// Whether these lanes are a route from the depot, past every door and home again.
+pub spec fn Town.is_round(self, lanes: [Lane]) -> Bool {
+  @streets.is_route_between(lanes, @depot, @depot) and every door in @doors { lanes.has(door) }
+}
+
+// Whether some round takes at most this many stretches. Its first lane isn't driven.
+pub spec fn Town.has_round_within(self, length: Int) -> Bool {
+  any journey: Journey {
+    @is_round(journey.lanes) and journey.lanes.size - 1 <= length
+  }
+}
+
 pub spec fn Town.traps_van_in(self, lane: Lane) -> Bool {
   @streets.connects(@depot, lane) and not @streets.connects(lane, @depot)
 }

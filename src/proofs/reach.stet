@@ -27,7 +27,7 @@ proof fn finds_all_before(reach: Reach, journey: Journey) {
 }
 
 // Every lane that was found has a route, which can be read from the `via` links.
-spec fn witness(reach: Reach, lane: Lane) -> [Lane] {
+pub spec fn witness(reach: Reach, lane: Lane) -> [Lane] {
   require reach.visits.has(lane)
   claim if reach.direction is :outbound {
     reach.streets.is_route_between(result, reach.origin, lane)

@@ -75,3 +75,15 @@ pub proof fn no_traps_means_a_way_home(town: Town) {
     connections_join(town.streets, lane, next, town.depot)
   }
 }
+
+// A long way to pass these doors, which goes home after each.
+pub spec fn Survey.errands(self, doors: [Lane]) -> [Lane] {
+  require every door in doors { @serves(door) }
+  claim @town.streets.is_route_between(result, @town.depot, @town.depot)
+  claim every door in doors { result.has(door) }
+  decreases doors.size
+
+  last = doors.last() else return [@town.depot]
+  there = @errands(doors[..doors.size - 1]) + witness(@from_depot, last)[1..]
+  there + witness(@to_depot, last)[1..]
+}
