@@ -40,6 +40,13 @@ pub spec fn is_listed(goal: Town, towns: [Town]) -> Bool {
   any town in towns { has_same_streets(town, goal) }
 }
 
+// Whether the goal takes no more changes from the town than any of these others.
+pub spec fn is_as_near(town: Town, goal: Town, others: [Town]) -> Bool {
+  every other: Town {
+    if is_listed(other, others) { distance(town, goal) <= distance(town, other) }
+  }
+}
+
 // The finishes that take the fewest changes from the town as it stands.
 pub fn nearest_finishes(puzzle: Puzzle, town: Town) -> List<Town> {
   proved require is_within(puzzle.allowance, puzzle.town, town)
@@ -55,6 +62,18 @@ pub fn nearest_finishes(puzzle: Puzzle, town: Town) -> List<Town> {
 
 // Of all these goals, those that take the fewest changes from the town.
 pub fn nearest_of(town: Town, all: [Town]) -> List<Town> {
+  claim result.is_empty() == all.is_empty()
+  claim every goal in result {
+    is_as_near(town, goal, all) and any found in all { identical(found, goal) }
+  }
+
+  claim every goal: Town {
+    if is_listed(goal, all)
+        and (every found in all { distance(town, goal) <= distance(town, found) }) {
+      is_listed(goal, result)
+    }
+  }
+
   prove every found in all {
     every goal: Town {
       if has_same_streets(found, goal) { distance(town, found) == distance(town, goal) }
@@ -85,22 +104,43 @@ pub fn finishes(puzzle: Puzzle, town: Town) -> List<Town> {
   claim result.is_empty() == not has_finish(puzzle, town)
 
   reopened = without_closures(puzzle, town)
-  closable = closable_stretches(puzzle).filter(stretch => can_spare(reopened, stretch))
+  closable = closable_stretches(puzzle, reopened)
+  prove every goal: Town {
+    if is_finish(puzzle, town, goal) { differs_only_in(reopened, goal, closable) }
+  } by {
+    prove goal.is_part_of(reopened)
+  }
+
   found = finishes_by_closing(puzzle, reopened, closable)
   prove if not found.is_empty() { is_finish(puzzle, town, found[0]) }
   found
 }
 
-fn closable_stretches(puzzle: Puzzle) -> List<Stretch> {
+fn closable_stretches(puzzle: Puzzle, town: Town) -> List<Stretch> {
   claim result.all_distinct(stretch => stretch)
-  claim every stretch: Stretch { result.has(stretch) == is_closable(puzzle, stretch) }
+  claim every stretch in result { is_closable(puzzle, stretch) }
+  claim every stretch: Stretch {
+    if is_closable(puzzle, stretch) and not is_needed(town, stretch) { result.has(stretch) }
+  }
 
-  puzzle.town.streets.open.keys().filter(stretch => stretch != puzzle.town.depot.stretch())
+  puzzle.town.streets.open.keys()
+    .filter(stretch => stretch != puzzle.town.depot.stretch() and can_spare(town, stretch))
 }
 
 // A closure that cuts off a door by itself is in no finish, so it needn't be tried with others.
 fn can_spare(town: Town, stretch: Stretch) -> Bool {
-  Survey(town.changed([stretch])).serves_every_door()
+  claim result or is_needed(town, stretch)
+
+  closed = town.changed([stretch])
+  prove every goal: Town {
+    if goal.works() and goal.is_part_of(town) and not goal.streets.open.has(stretch) {
+      closed.works()
+    }
+  } by {
+    more_streets_work(goal, closed)
+  }
+
+  Survey(closed).serves_every_door()
 }
 
 fn without_closures(puzzle: Puzzle, town: Town) -> Town {

@@ -51,6 +51,13 @@ pub spec fn differs(a: Town, b: Town, stretch: Stretch) -> Bool {
   a.streets.open.has(stretch) != b.streets.open.has(stretch)
 }
 
+// Whether the other town is this one, with nothing closed and perhaps more opened.
+pub spec fn Town.is_part_of(self, other: Town) -> Bool {
+  @depot == other.depot
+    and @doors == other.doors
+    and every stretch in @streets.open { other.streets.open.has(stretch) }
+}
+
 // The town with each of these stretches opened if it was closed, and closed if it was open.
 pub fn Town.changed(self, changes: [Stretch]) -> Town {
   claim result.depot == @depot and result.doors == @doors
@@ -67,6 +74,10 @@ pub fn Town.changed(self, changes: [Stretch]) -> Town {
 }
 
 pub fn Town.closed_stretches(self) -> List<Stretch> {
+  claim every stretch: Stretch {
+    result.has(stretch) == (@streets.covers(stretch) and not @streets.open.has(stretch))
+  }
+
   @streets.stretches().filter(stretch => not @streets.is_open(stretch))
 }
 
@@ -87,5 +98,15 @@ pub proof fn loop_serves(town: Town, journey: Journey, door: Lane) {
   if journey.lanes.find(door) is some(at) {
     route_connects(town.streets, Journey { lanes: journey.lanes[..=at] }, town.depot, door)
     route_connects(town.streets, Journey { lanes: journey.lanes[at..] }, door, town.depot)
+  }
+}
+
+// No closure makes the shortest round shorter.
+pub proof fn more_streets_keep_rounds(fewer: Town, more: Town, length: Int) {
+  require fewer.is_part_of(more)
+  claim if fewer.has_round_within(length) { more.has_round_within(length) }
+
+  prove every journey: Journey {
+    if fewer.is_round(journey.lanes) { more.is_round(journey.lanes) }
   }
 }

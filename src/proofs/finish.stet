@@ -5,6 +5,12 @@ spec fn is_closable(puzzle: Puzzle, stretch: Stretch) -> Bool {
   puzzle.town.streets.open.has(stretch) and stretch != puzzle.town.depot.stretch()
 }
 
+spec fn is_needed(town: Town, stretch: Stretch) -> Bool {
+  every goal: Town {
+    if goal.works() and goal.is_part_of(town) { goal.streets.open.has(stretch) }
+  }
+}
+
 spec fn can_close(puzzle: Puzzle, town: Town, stretches: [Stretch]) -> Bool {
   stretches.all_distinct(stretch => stretch) and every stretch in stretches {
     is_closable(puzzle, stretch) and town.streets.open.has(stretch)
@@ -46,7 +52,7 @@ proof fn same_streets_are_as_far(town: Town, a: Town, b: Town) {
   counts_no_more(second, now, first, now)
 }
 
-proof fn more_streets_work(fewer: Town, more: Town) {
+pub proof fn more_streets_work(fewer: Town, more: Town) {
   require fewer.works() and more.depot == fewer.depot and more.doors == fewer.doors
   require every stretch in fewer.streets.open { more.streets.open.has(stretch) }
   claim more.works()
