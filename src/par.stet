@@ -1,44 +1,146 @@
 // Finds a puzzle's par, and every repair that meets it.
-import ./finish { finishes, nearest_of }
+part proofs/par
+
+import ./finish {
+  distance, finishes, has_same_streets, is_finish, is_listed, more_streets_work, nearest_of,
+}
 import ./grid { Stretch }
-import ./puzzle { Puzzle }
+import ./puzzle { Puzzle, cost_of_opening, is_within, list_only_in, only_in }
 import ./round { round_length }
 import ./survey { Survey }
-import ./town { Town }
+import ./town { Town, more_streets_keep_rounds }
+
+// Whether the town is a perfect repair, within the allowance, with a round of at most this length.
+pub spec fn achieves(puzzle: Puzzle, town: Town, length: Int) -> Bool {
+  town.works()
+    and town.is_trap_free()
+    and is_within(puzzle.allowance, puzzle.town, town)
+    and town.has_round_within(length)
+}
 
 // The length of the shortest round of any perfect repair, and the repairs that have such a round.
 pub type Par { pub readonly puzzle: Puzzle, pub readonly length: Size, repairs: List<Town> }
+  claim @repairs.size > 0 and every repair in @repairs { achieves(@puzzle, repair, @length) }
+  claim every town: Town { not achieves(@puzzle, town, @length - 1) }
+  claim every town: Town {
+    if achieves(@puzzle, town, @length) { is_listed(town, @repairs) }
+  }
+
+pub spec fn Par.is_met_by(self, town: Town) -> Bool { achieves(@puzzle, town, @length) }
+
+pub spec fn Par.is_nearest_repair(self, town: Town, goal: Town) -> Bool {
+  @is_met_by(goal) and every other: Town {
+    if @is_met_by(other) { distance(town, goal) <= distance(town, other) }
+  }
+}
+
+// The shortest round that's known so far, and the repairs that have been found to have it.
+data Leaders { length: Size, repairs: List<Town> }
 
 // Every perfect repair is a finish of some openings that make the town work.
 pub fn Par.new(puzzle: Puzzle) -> Par {
-  var length = round_length(puzzle.repaired), repairs = List<Town>()
-  start = puzzle.town
-  for opened in working_openings(start, start.closed_stretches(), puzzle.allowance.openings) {
-    // No closure makes a round shorter.
-    if round_length(opened) > length { continue }
+  claim identical(result.puzzle, puzzle)
 
-    for repair in finishes(puzzle, opened) {
-      its_length = round_length(repair)
-      if its_length < length { (length, repairs) = (its_length, []) }
-      if its_length == length { repairs.push(repair) }
-    }
+  var leaders = Leaders { length: round_length(puzzle.repaired), repairs: [] }
+  candidates = working_openings(puzzle)
+  for index, opened in candidates {
+    invariant leaders.are_real(puzzle)
+    invariant every i in 0..index { leaders.match_finishes(puzzle, candidates[i]) }
+
+    leaders.try_finishes(puzzle, opened)
   }
 
-  Par { puzzle, length, repairs }
+  prove every town: Town {
+    if achieves(puzzle, town, leaders.length) { leaders.match_town(town) }
+  }
+
+  Par { puzzle, length: leaders.length, repairs: leaders.repairs }
 }
 
 // The repairs at par that take the fewest changes from this town.
-pub fn Par.nearest_repairs(self, town: Town) -> List<Town> { nearest_of(town, @repairs) }
+pub fn Par.nearest_repairs(self, town: Town) -> List<Town> {
+  claim result.size > 0 and every goal in result { @is_nearest_repair(town, goal) }
+  claim every goal: Town {
+    if @is_nearest_repair(town, goal) { is_listed(goal, result) }
+  }
 
-// The towns that work, of all those made by opening at most `room` of these closed stretches.
-fn working_openings(town: Town, closed: [Stretch], room: Size) -> List<Town> {
+  nearest_of(town, @repairs)
+}
+
+fn Leaders.try_finishes(edit self, puzzle: Puzzle, opened: Town) {
+  proved require @are_real(puzzle) and is_working_unclosed(puzzle, opened)
+  claim @are_real(puzzle) and @match_all_of(old self) and @match_finishes(puzzle, opened)
+
+  // No closure makes a round shorter.
+  if round_length(opened) > @length {
+    proof finishes_are_no_shorter(self, puzzle, opened)
+    return
+  }
+
+  found = finishes(puzzle, opened)
+  for index, repair in found {
+    invariant @are_real(puzzle) and @match_all_of(old self)
+    invariant every i in 0..index { @match_streets(found[i]) }
+
+    @try_repair(puzzle, repair)
+  }
+}
+
+fn Leaders.try_repair(edit self, puzzle: Puzzle, repair: Town) {
+  proved require @are_real(puzzle) and is_working(puzzle, repair) and repair.is_trap_free()
+  claim @are_real(puzzle) and @match_all_of(old self) and @match_streets(repair)
+
+  length = round_length(repair)
+  proof same_streets_are_as_long(repair, length)
+  if length < @length { self = Leaders { length, repairs: [] } }
+  if length == @length { @repairs.push(repair) }
+}
+
+// The towns that work, of all those that openings alone can make within the allowance.
+fn working_openings(puzzle: Puzzle) -> List<Town> {
+  claim every opened in result { is_working_unclosed(puzzle, opened) }
+  claim every goal: Town {
+    if is_working(puzzle, goal) and goal.is_trap_free() {
+      any opened in result { is_finish(puzzle, opened, goal) }
+    }
+  }
+
+  start = puzzle.town
+  found = working_by_opening(puzzle, start, start.closed_stretches(), puzzle.allowance.openings)
+  prove every goal: Town {
+    if is_working(puzzle, goal) { lists_openings(found, start, goal) }
+  }
+
+  found
+}
+
+// Tries each set of at most `room` of these closed stretches.
+fn working_by_opening(puzzle: Puzzle, town: Town, closed: [Stretch], room: Size) -> List<Town> {
+  proved require is_within(puzzle.allowance, puzzle.town, town)
+  proved require puzzle.town.is_part_of(town) and can_open(town, closed)
+  proved require only_in(town.streets.open, puzzle.town.streets.open) + room
+    <= puzzle.allowance.openings
+  claim every opened in result { is_working_unclosed(puzzle, opened) }
+  claim has_all_openings(result, town, closed, room)
+  decreases closed.size
+
   var found: List<Town> = if Survey(town).serves_every_door() { [town] } else { [] }
-  if room == 0 { return found }
+  proof finds_the_town_itself(found, town, room)
+  if room == 0 {
+    proof no_room_to_open(found, town, closed)
+    return found
+  }
 
   for index, stretch in closed {
-    var opened = town
-    opened.streets.toggle(stretch)
-    found += working_openings(opened, closed[..index], room - 1)
+    invariant every opened in found { is_working_unclosed(puzzle, opened) }
+    invariant has_all_openings(found, town, closed[..index], room)
+
+    var wider = town
+    wider.streets.toggle(stretch)
+    proof cost_of_opening(puzzle.town.streets.open, town.streets.open, wider.streets.open, stretch)
+    more = working_by_opening(puzzle, wider, closed[..index], room - 1)
+    proof finds_with_and_without(found, more, town, wider, closed, index, room)
+    found += more
   }
 
   found

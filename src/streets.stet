@@ -63,10 +63,12 @@ pub fn Streets.toggle(edit self, stretch: Stretch) {
 // Every stretch of the grid, open or closed, in reading order.
 pub fn Streets.stretches(self) -> List<Stretch> {
   claim every stretch: Stretch { result.has(stretch) == @covers(stretch) }
+  claim result.all_distinct(stretch => stretch)
 
   var all = List<Stretch>()
   for row in 0..@rows {
     for column in 0..@columns {
+      invariant all.all_distinct(stretch => stretch)
       invariant every stretch: Stretch {
         all.has(stretch)
           == (@covers(stretch)

@@ -74,6 +74,7 @@ pub fn Town.changed(self, changes: [Stretch]) -> Town {
 }
 
 pub fn Town.closed_stretches(self) -> List<Stretch> {
+  claim result.all_distinct(stretch => stretch)
   claim every stretch: Stretch {
     result.has(stretch) == (@streets.covers(stretch) and not @streets.open.has(stretch))
   }
