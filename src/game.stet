@@ -26,6 +26,7 @@ pub const welcome = """
 pub type Game { number: TownNumber, par: Par, works: Roadworks, trip: TestDrive, score: Scorecard }
   // A test drive never outlives the streets that it was driven on.
   claim identical(@trip.town, @works.town)
+  claim identical(@par.puzzle, @works.puzzle)
 
 pub fn Game.new(number: TownNumber) -> Game {
   Game.of_puzzle(number, towns.generate(number), Scorecard())
@@ -173,6 +174,8 @@ fn Game.hint(edit self) -> Text {
 }
 
 fn Game.par_hint(edit self) -> Text {
+  claim (result == "You're at par already.") == @par.is_met_by(@works.town)
+
   change = @works.step_to_par(@par) else return "You're at par already."
   @score.note_hint(@number)
   again = if @works.changed_stretches().has(change.stretch) { " again" } else { "" }

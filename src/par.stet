@@ -28,6 +28,12 @@ pub type Par { pub readonly puzzle: Puzzle, pub readonly length: Size, repairs: 
 
 pub spec fn Par.is_met_by(self, town: Town) -> Bool { achieves(@puzzle, town, @length) }
 
+pub spec fn Par.some_repair(self) -> Town {
+  claim @is_met_by(result)
+
+  @repairs[0]
+}
+
 pub spec fn Par.is_nearest_repair(self, town: Town, goal: Town) -> Bool {
   @is_met_by(goal) and every other: Town {
     if @is_met_by(other) { distance(town, goal) <= distance(town, other) }

@@ -45,6 +45,7 @@ fn outlook(par: Par, survey: Survey) -> Text {
   proved require is_within(par.puzzle.allowance, par.puzzle.town, survey.town)
   proved require survey.town.works()
   claim result.starts_with("A perfect repair") == survey.town.is_trap_free()
+  claim result.starts_with("A perfect repair, and at par.") == par.is_met_by(survey.town)
   claim result.starts_with("Traps remain")
     == (not survey.town.is_trap_free() and not has_finish(par.puzzle, survey.town))
   claim result.starts_with("A careless driver")

@@ -1,15 +1,16 @@
 // The player's changes to a puzzle's town.
-part proofs/roadworks
+part proofs/roadworks, proofs/par_hints
 
 import ./finish {
-  distance, has_finish, is_finish, is_nearest_finish, nearest_finishes, same_streets_are_perfect,
+  distance, has_finish, has_same_streets, is_finish, is_nearest_finish, nearest_finishes,
+  same_streets_are_perfect,
 }
 import ./grid { Stretch }
 import ./par { Par }
 import ./puzzle {
   Allowance, Puzzle, cost, cost_of_opening, counts_no_more, is_within, list_only_in, only_in,
 }
-import ./town { Town, differs }
+import ./town { Town, differs, more_streets_keep_rounds }
 
 pub type Roadworks { pub readonly puzzle: Puzzle, pub readonly town: Town, history: List<Town> }
   claim is_within(@puzzle.allowance, @puzzle.town, @town)
@@ -161,9 +162,41 @@ pub fn Roadworks.next_step(self) -> Step? {
   Step { change, aim: :finish }
 }
 
+// Whether some nearest repair at par has this stretch the other way.
+pub spec fn Roadworks.is_step_to_par(self, par: Par, stretch: Stretch) -> Bool {
+  any goal: Town {
+    par.is_nearest_repair(@town, goal) and differs(@town, goal, stretch)
+  }
+}
+
+// Where a change to this stretch comes among the four kinds of step toward par.
+pub spec fn Roadworks.turn_of(self, stretch: Stretch) -> Int {
+  match (@puzzle.town.streets.open.has(stretch), @town.streets.open.has(stretch)) {
+    (true, false) => 1   // reopen one of the player's closures
+    (false, true) => 2   // close one of the player's openings
+    (false, false) => 3  // make an opening
+    (true, true) => 4    // make a closure
+  }
+}
+
+pub spec fn Roadworks.is_before_for_par(self, a: Stretch, b: Stretch) -> Bool {
+  @turn_of(a) < @turn_of(b) or (@turn_of(a) == @turn_of(b) and @is_hinted_before(a, b))
+}
+
 // The next change toward a nearest repair at par.
 pub fn Roadworks.step_to_par(self, par: Par) -> Change? {
-  @change_toward(par.nearest_repairs(@town))
+  proved require identical(par.puzzle, @puzzle)
+  claim (result is none) == par.is_met_by(@town)
+  claim if result is some(change) { @objection(change) is none }
+  claim if result is some(change) {
+    @is_step_to_par(par, change.stretch) and every other: Stretch {
+      if @is_step_to_par(par, other) { not @is_before_for_par(other, change.stretch) }
+    }
+  }
+
+  nearest = par.nearest_repairs(@town)
+  proof steps_to_par_are_listed(self, par, nearest)
+  @change_toward(nearest)
 }
 
 // The first change that any of these repairs calls for. The player's other changes are put back
@@ -177,7 +210,7 @@ fn Roadworks.change_toward(self, goals: [Town]) -> Change? {
   claim if result is some(change) {
     @objection(change) is none and @is_first_step(goals, change.stretch)
   } else {
-    @is_perfect()
+    @is_perfect() and has_same_streets(goals[0], @town)
   }
 
   now = @town.streets
