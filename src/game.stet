@@ -67,6 +67,14 @@ pub fn Game.play(edit self, order: Command) -> List<Text> {
     (old @trip).route.is_prefix_of(@trip.route) and obeys(@trip, (old @trip).route.size, moves)
   }
 
+  // Nothing that the player types makes a kept result worse, or erases the fact of a hint.
+  claim @score.is_no_worse_than(old @score)
+  claim every number in (old @score).hinted { @score.hinted.has(number) }
+
+  // Only a change earns a result, and it counts at once.
+  claim order is :change(_) or identical(@score.best, (old @score).best)
+  claim if order is :change(change) and (old @works).objection(change) is none { @is_credited() }
+
   match order {
     :change(change) => @change(change)
     :undo => @undo()
@@ -189,8 +197,29 @@ fn Game.change(edit self, change: Change) -> List<Text> {
   @overview()
 }
 
+spec fn Game.stars(self) -> Int {
+  if @par.is_met_by(@works.town) { 3 } else if @works.is_perfect() { 2 } else { 1 }
+}
+
+// Whether the kept result is at least as good as the town as it stands.
+spec fn Game.is_credited(self) -> Bool {
+  every round: Size {
+    if @works.town.works() and @works.town.has_round_within(round) {
+      @score.has_reached(@number, @stars(), round)
+    }
+  }
+}
+
 // Only a change can reach a new result, since an undo goes back to one that was reached before.
 fn Game.record_result(edit self) {
+  claim @is_credited() and @score.is_no_worse_than(old @score)
+
+  // No stars are given but those that this town has earned.
+  claim every number, kept in @score.best {
+    (old @score).best.get(number) == kept
+      or (number == @number and @works.town.works() and kept.stars == @stars())
+  }
+
   survey = Survey(@works.town)
   if not survey.serves_every_door() { return }
 

@@ -14,10 +14,27 @@ pub type Scorecard {
 
 pub fn Scorecard.new() -> Scorecard { Scorecard { best: Map(), hinted: Set() } }
 
+// Whether this town's kept result has more stars than these, or as many and no longer a round.
+pub spec fn Scorecard.has_reached(self, number: TownNumber, stars: Int, round: Int) -> Bool {
+  @best.get(number) is some(kept)
+    and (kept.stars > stars or (kept.stars == stars and kept.round <= round))
+}
+
+// Each earlier result is still there, with no mark of hints added, unless a better one replaced it.
+pub spec fn Scorecard.is_no_worse_than(self, earlier: Scorecard) -> Bool {
+  every number: TownNumber {
+    if earlier.best.get(number) is some(was) {
+      @best.get(number) == was or @has_reached(number, was.stars, was.round - 1)
+    }
+  }
+}
+
 pub fn Scorecard.note_hint(edit self, number: TownNumber) { @hinted.add(number) }
 
 // Only a better result replaces the one kept.
 pub fn Scorecard.record(edit self, number: TownNumber, stars: Stars, round: Size, par: Size) {
+  claim @is_no_worse_than(old self) and @has_reached(number, stars, round)
+
   if @best.get(number) is some(kept) and (kept.stars, -kept.round) >= (stars, -round) { return }
   @best[number] = Result { stars, round, par, is_hinted: @hinted.has(number) }
 }
