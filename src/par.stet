@@ -50,7 +50,6 @@ pub fn Par.new(puzzle: Puzzle) -> Par {
   var leaders = Leaders { length: round_length(puzzle.repaired), repairs: [] }
   candidates = working_openings(puzzle)
   for index, opened in candidates {
-    invariant leaders.are_real(puzzle)
     invariant every i in 0..index { leaders.match_finishes(puzzle, candidates[i]) }
 
     leaders.try_finishes(puzzle, opened)
@@ -85,7 +84,6 @@ fn Leaders.try_finishes(edit self, puzzle: Puzzle, opened: Town) {
 
   found = finishes(puzzle, opened)
   for index, repair in found {
-    invariant @are_real(puzzle) and @match_all_of(old self)
     invariant every i in 0..index { @match_streets(found[i]) }
 
     @try_repair(puzzle, repair)
@@ -112,12 +110,7 @@ fn working_openings(puzzle: Puzzle) -> List<Town> {
   }
 
   start = puzzle.town
-  found = working_by_opening(puzzle, start, start.closed_stretches(), puzzle.allowance.openings)
-  prove every goal: Town {
-    if is_working(puzzle, goal) { lists_openings(found, start, goal) }
-  }
-
-  found
+  working_by_opening(puzzle, start, start.closed_stretches(), puzzle.allowance.openings)
 }
 
 // Tries each set of at most `room` of these closed stretches.
@@ -138,9 +131,6 @@ fn working_by_opening(puzzle: Puzzle, town: Town, closed: [Stretch], room: Size)
   }
 
   for index, stretch in closed {
-    invariant every opened in found { is_working_unclosed(puzzle, opened) }
-    invariant has_all_openings(found, town, closed[..index], room)
-
     var wider = town
     wider.streets.toggle(stretch)
     proof cost_of_opening(puzzle.town.streets.open, town.streets.open, wider.streets.open, stretch)

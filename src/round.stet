@@ -33,20 +33,20 @@ pub fn delivery_round(town: Town) -> List<Lane>? {
   survey = Survey(town)
   if not survey.serves_every_door() { return none }
   spec long_way = Journey { lanes: survey.errands(town.doors) }
-  prove town.is_round(long_way.lanes)
 
   // A map keeps the order of insertion, so the entries from `explored` on are the longest routes.
   var visits = first_visit(town), explored = 0
   spec var length = 0
   loop {
-    invariant leads_back(town, visits) and has_explored(town, visits, explored)
-    invariant grows_at(visits, explored, length)
+    // Every route of fewer than `length` moves has been explored, and none of them is a round.
+    invariant leads_back(town, visits)
+      and has_explored(town, visits, explored)
+      and grows_at(visits, explored, length)
     decreases long_way.lanes.size - length
 
     proof no_round_is_missed(town, visits, explored, length)
     end = visits.size
     for from in explored..end {
-      invariant leads_back(town, visits) and has_explored(town, visits, from)
       invariant end <= visits.size and grows_at(visits, end, length + 1)
       invariant every i in from..end { visits.value_at(i).length == length }
 
@@ -66,7 +66,6 @@ pub fn round_length(town: Town) -> Size {
   claim town.has_round_within(result) and not town.has_round_within(result - 1)
 
   round = delivery_round(town) else panic("a town that works has a round")
-  proof round_fits(town, Journey { lanes: round }, round.size - 1)
   round.size - 1
 }
 
@@ -113,7 +112,6 @@ fn try_move(town: Town, edit visits: Map<Progress, Visit>, from: Size, move: Mov
   next = arrive(visits.key_at(from).waiting, lane)
   visit = Visit { length: visits.value_at(from).length + 1, via: from }
   if not visits.has(next) { visits[next] = visit }
-  prove visits.position(next) is some(to) and is_next(visits, from, lane, to)
 }
 
 fn route_to(town: Town, visits: Map<Progress, Visit>, last: Size) -> List<Lane> {

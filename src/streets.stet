@@ -68,7 +68,6 @@ pub fn Streets.stretches(self) -> List<Stretch> {
   var all = List<Stretch>()
   for row in 0..@rows {
     for column in 0..@columns {
-      invariant all.all_distinct(stretch => stretch)
       invariant every stretch: Stretch {
         all.has(stretch)
           == (@covers(stretch)

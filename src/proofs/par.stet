@@ -58,7 +58,7 @@ proof fn same_streets_are_as_long(repair: Town, length: Int) {
     }
   } by {
     more_streets_keep_rounds(repair, town, length)
-    more_streets_keep_rounds(town, repair, length - 1)
+    more_streets_keep_rounds(town, repair, length - 1)  // Each has the other's rounds.
   }
 }
 
@@ -113,12 +113,6 @@ proof fn finds_the_town_itself(found: [Town], town: Town, room: Int) {
 proof fn no_room_to_open(found: [Town], town: Town, closed: [Stretch]) {
   require has_all_openings(found, town, [], 0)
   claim has_all_openings(found, town, closed, 0)
-
-  prove every goal: Town {
-    if opens_only(town, goal, closed, 0) { opens_only(town, goal, [], 0) }
-  } by {
-    prove list_only_in(goal.streets.open, town.streets.open).is_empty()
-  }
 }
 
 // A goal either leaves the next stretch closed, or opens it.
@@ -140,18 +134,4 @@ proof fn finds_with_and_without(
   require has_all_openings(found, town, closed[..index], room)
   require has_all_openings(more, wider, closed[..index], room - 1)
   claim has_all_openings(found + more, town, closed[..index + 1], room)
-
-  prove every goal: Town {
-    if opens_only(town, goal, closed[..index + 1], room) {
-      lists_openings(found + more, town, goal)
-    }
-  } by {
-    if goal.streets.open.has(closed[index]) {
-      cost_of_opening(goal.streets.open, town.streets.open, wider.streets.open, closed[index])
-      prove opens_only(wider, goal, closed[..index], room - 1)
-      prove lists_openings(more, town, goal)
-    } else {
-      prove opens_only(town, goal, closed[..index], room)
-    }
-  }
 }

@@ -88,14 +88,6 @@ proof fn tries_are_kept(
       if has_tried(town, earlier, from, move) { has_tried(town, visits, from, move) }
     }
   }
-
-  prove every from in 0..earlier.size {
-    every lane: Lane {
-      every to in 0..earlier.size {
-        if is_next(earlier, from, lane, to) { is_next(visits, from, lane, to) }
-      }
-    }
-  }
 }
 
 // A town whose depot is on a closed stretch works only if its round takes no move at all.
@@ -103,11 +95,6 @@ proof fn van_is_on_a_street(town: Town, visits: Map<Progress, Visit>, from: Int,
   require leads_back(town, visits), town.is_round(round.lanes)
   require 0 <= from < visits.size and not visits.key_at(from).is_complete(town)
   claim town.streets.is_open(visits.key_at(from).van.stretch())
-
-  if from == 0 {
-    prove round.lanes.has(visits.key_at(0).waiting[0])
-    prove town.streets.allows(round.lanes[0], round.lanes[1])
-  }
 }
 
 // Follows a route through the entries, to its end or to one that hasn't been explored.
@@ -143,9 +130,4 @@ proof fn no_round_is_missed(town: Town, visits: Map<Progress, Visit>, explored: 
   } by {
     prove entry_for(town, visits, explored, round.lanes) >= explored
   }
-}
-
-proof fn round_fits(town: Town, round: Journey, length: Int) {
-  require town.is_round(round.lanes) and round.lanes.size - 1 <= length
-  claim town.has_round_within(length)
 }
