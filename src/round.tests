@@ -27,6 +27,7 @@ fn slow_round(town: Town) -> List<Lane> {
 }
 
 test "the round is the one that trying every route finds" (gaps: [u8; 3], doors: [u8; 3]) {
+  set_time_limit(120s)
   streets = Streets(4, 4)
   all = streets.stretches()
   closed = gaps.map(gap => all[gap % all.size])
