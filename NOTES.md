@@ -2,7 +2,12 @@
 
 ## Open questions
 
-None.
+- **What should happen when a change or an undo closes a stretch that the test drive has used?** The
+  ticket "Drive on after a change" says that the van waits where it is, and that its report still
+  gives the route from the depot. That route would then use a closed stretch, which rule 1 forbids.
+  So the drive is cut back to just before it first entered that stretch, and the usual last line says
+  where it now waits. If that leaves no move, the drive is over, and only the map shows that the van
+  is back at the depot. Should the game say that it has cut the drive back, or end it instead?
 
 ## Rules that must always hold
 
@@ -29,6 +34,8 @@ None.
 13. Par is honest: following `hint par` always gets me there, and no perfect repair within the
     allowance beats it.
 14. Nothing that I type makes a town's kept result worse.
+15. Opening a stretch never moves the van, or loses any of my test drive.
+16. When I'm told where the test drive waits, my next move starts from there.
 
 ## Other rules
 
@@ -44,8 +51,14 @@ None.
   two doors are on the same side of the same stretch.
 - Of two equally short rounds, the one printed goes straight where they first differ. It may pass the
   depot on its way, and calls at each door when it first passes it on the right.
-- A change or an undo ends the test drive. A line of moves with a left turn or a reversal in it is
-  refused whole, and one that meets a closed stretch is driven as far as that.
+- A line of moves with a left turn or a reversal in it is refused whole, and one that meets a closed
+  stretch is driven as far as that.
+- After a change or an undo, the test drive keeps its route as far as that's still open, and goes on
+  from there. What was cut off doesn't come back when the stretch is reopened. `restart`, `next` and
+  `town` end the drive.
+- A test drive is *under way* once it has made a move, even if it has since come home. While one is,
+  the answers to `map`, an accepted change and an undo draw the van where it waits, with no arrows,
+  and end by saying where that is. `traps` still draws the van at the depot.
 - A *finish* is a perfect repair, within the allowance, with exactly the openings that the player has
   in place. Its closures needn't be the player's, and may be fewer than the allowance gives.
 - If there's a finish, a hint is a step toward one of those that take the fewest changes, even while
