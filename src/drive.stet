@@ -32,6 +32,19 @@ pub fn TestDrive.steer(edit self, move: Move) -> Bool {
   true
 }
 
+// Moves the drive onto the town's changed streets. No route may use a closed stretch, so it's cut
+// back to just before the first one.
+pub fn TestDrive.adapt_to(edit self, town: Town) {
+  require town.depot == @town.depot and town.streets.is_open(town.depot.stretch())
+  claim identical(@town, town)
+
+  if @route.find_where(lane => not town.streets.is_open(lane.stretch())) is some(closed) {
+    @route.truncate(closed)
+  }
+
+  @town = town
+}
+
 pub spec fn TestDrive.got_home_from(self, lane: Lane) -> Bool {
   any home in 0..@route.size { @route[home] == @town.depot and @route[..home].has(lane) }
 }

@@ -24,7 +24,7 @@ pub const welcome = """
   """
 
 pub type Game { number: TownNumber, par: Par, works: Roadworks, trip: TestDrive, score: Scorecard }
-  // A test drive never outlives the streets that it was driven on.
+  // A test drive is always on the streets as they now stand.
   claim identical(@trip.town, @works.town)
   claim identical(@par.puzzle, @works.puzzle)
 
@@ -192,7 +192,7 @@ fn Game.par_hint(edit self) -> Text {
 
 fn Game.change(edit self, change: Change) -> List<Text> {
   @works.apply(change) catch refusal { return [refusal_message(change, refusal)] }
-  @trip = TestDrive(@works.town)
+  @trip.adapt_to(@works.town)
   @record_result()
   @overview()
 }
@@ -230,7 +230,7 @@ fn Game.record_result(edit self) {
 
 fn Game.undo(edit self) -> List<Text> {
   if not @works.undo() { return ["There's nothing to undo."] }
-  @trip = TestDrive(@works.town)
+  @trip.adapt_to(@works.town)
   @overview()
 }
 

@@ -60,9 +60,67 @@ test "a test drive warns from its start if the van could never get back to the d
     .ends_with("It can go straight or right.\nThere's no way home from here.")
 }
 
-test "a change or an undo puts the van back at the depot" {
+test "a test drive goes on through a stretch that's opened ahead of it" {
+  mended = "town 1; drive srrssrsrs; open D3 D4"
+  expect answer("{mended}; s") == answer("town 1; open D3 D4; drive srrssrsrs s")
+  expect answer("{mended}; s").ends_with(
+    "\n   5. Turn right at D1 and go south to D4, calling at door 2."
+      + "\nThe van is at D4, facing south. It can go right."
+  )
+  expect answer("{mended}; s; rsrsrr")
+    .contains("\nBy getting home, it has served doors 1, 2 and 3.\n")
+}
+
+test "a test drive is blocked by a stretch that's closed ahead of it" {
+  blocked = "town 1; drive srrssr; close C1 D1; s"
+  expect answer(blocked).ends_with(
+    "\nThe van is at C1, facing east. It can go right."
+      + "\nIt stopped at move 1, since no open street goes straight here."
+  )
+  expect answer("{blocked}; r").contains("\nThe van is at C2, facing south.")
+}
+
+test "a test drive's warnings are about the town as it now stands" {
+  safe = "town 1; open D3 D4; drive srrssrs"
+  expect answer(safe).ends_with("\nThe van is at D1, facing east. It can go right.")
+  expect answer("{safe}; undo; r")
+    .ends_with("at D2, facing south. It can go straight.\nThere's no way home from here.")
+  expect answer("{safe}; undo; r; open D3 D4; s")
+    .ends_with("\nThe van is at D3, facing south. It can go straight.")
+}
+
+test "a test drive keeps the doors that it served before a change" {
+  expect answer("town 1; drive srrsrr; close A2 B2; s").ends_with(
+    "\n   5. Turn right at C2 and go south to C4.\nBy getting home, it has served door 3."
+      + "\nThe van is at C4, facing south. It can go right."
+  )
+}
+
+test "a refused change, or an undo with nothing to undo, leaves the test drive alone" {
+  expect answer("town 1; drive sr; close C2 C3")
+    == "C2-C3 has to stay open, since the van parks there."
+  expect answer("town 1; drive sr; close C2 C3; undo") == "There's nothing to undo."
+  expect answer("town 1; drive sr; close C2 C3; undo; r")
+    .contains("\nThe van is at B3, facing north.")
+}
+
+test "closing a stretch that the van has driven cuts the drive back to just before it" {
   expect answer("drive s; close b1 c1; r") == answer("close b1 c1; drive r")
-  expect answer("open b2 c2; drive srr; undo; r") == answer("drive r")
+  expect answer("open b2 c2; drive srr; undo; r") == answer("drive sr; r")
+  expect answer("town 1; drive srrssrs; close B1 B2; r")
+    == answer("town 1; close B1 B2; drive srrsr")
+}
+
+test "a drive is cut back to where it first used the stretch, in either direction" {
+  // The first drive goes east along B2-C2 twice, and the second goes west along it and then east.
+  (moves, kept) = each(("srrsrr srrsrr", "srrs"), ("srrssrrr rrrs srrsrr", "srrssrr"))
+  expect answer("town 1; drive {moves}; close B2 C2; s")
+    == answer("town 1; close B2 C2; drive {kept}; s")
+}
+
+test "reopening a stretch doesn't bring back the moves that were cut off" {
+  expect answer("town 1; drive srrssrs; close B1 B2; {each("undo", "open B1 B2")}; r")
+    == answer("town 1; drive srrsr")
 }
 
 test "hints lead to a perfect repair" {
