@@ -17,6 +17,9 @@ pub fn TestDrive.new(town: Town) -> TestDrive {
 // The van waits at the far end of this lane.
 pub fn TestDrive.van(self) -> Lane { @route[@route.size - 1] }
 
+// Whether it has made a move, even if it has since come home.
+pub fn TestDrive.is_under_way(self) -> Bool { @route.size > 1 }
+
 // Returns false if no open street goes that way.
 pub fn TestDrive.steer(edit self, move: Move) -> Bool {
   claim result == @town.streets.can_make((old self).van(), move)

@@ -95,17 +95,17 @@ pub fn Game.play(edit self, order: Command) -> List<Text> {
 }
 
 pub fn Game.overview(self) -> List<Text> {
-  town = @works.town
   (used, allowed) = (@works.used(), @works.puzzle.allowance)
   var lines: List<Text> = ["Town {@number}", ""]
-  lines += @draw(van: town.depot, arrows: [])
+  lines += @draw(van: @trip.van(), arrows: [])
   lines += [map.key, ""]
   lines.push(
     "Allowance: open {allowed.openings} ({used.openings} used), "
       + "close {allowed.closures} ({used.closures} used)."
   )
   lines.push("Par: {@par.length} stretches.")
-  lines += report.verdict(@par, Survey(town))
+  lines += report.verdict(@par, Survey(@works.town))
+  if @trip.is_under_way() { lines.push(report.waiting_place(@trip)) }
   lines
 }
 

@@ -123,6 +123,62 @@ test "reopening a stretch doesn't bring back the moves that were cut off" {
     == answer("town 1; drive srrsr")
 }
 
+fn waits(place: Str) -> Text { "\nThe test drive waits at {place}." }
+
+test "a change draws the van where it waits, with no arrows, and says so after the verdict" {
+  expect answer("town 1; drive srrssrsrs").contains("\nThe van is stuck at D3, facing south.")
+
+  printed = answer("town 1; drive srrssrsrs; open D3 D4")
+  expect printed.contains("The round is 16 stretches long")
+  expect printed.ends_with(careless + waits("D3, facing south"))
+  expect printed
+    == answer("town 1; open D3 D4").replace("▼       │\n 3", "│       ▼\n 3")
+      + waits("D3, facing south")
+}
+
+test "a closure, an undo and map say where the test drive waits" {
+  expect answer("town 1; drive srrssr; close C1 D1")
+    .ends_with("\nNot served: door 2." + waits("C1, facing east"))
+  expect answer("town 1; open D3 D4; drive srrssrs; undo").ends_with(waits("D1, facing east"))
+  expect answer("town 1; drive sr; map").ends_with(waits("B4, facing west"))
+}
+
+test "a test drive that has come home is still under way" {
+  expect answer("town 1; drive srrsrr; close A2 B2")
+    == answer("town 1; close A2 B2") + waits("C3, facing south")
+}
+
+test "a test drive that has made no move isn't under way" {
+  expect answer("town 1; drive sr; {each("drive r", "drive")}; open D3 D4")
+    == answer("town 1; open D3 D4")
+}
+
+test "a drive that's cut back says where it now waits, unless no move is left" {
+  expect answer("town 1; drive srrssrs; close B1 B2").ends_with(waits("B2, facing north"))
+  expect answer("town 1; drive srrssrsrss; open D3 D4; sr; undo")
+    .ends_with(waits("D3, facing south"))
+  expect answer("town 1; drive srrssrs; close C3 C4") == answer("town 1; close C3 C4")
+}
+
+test "check, traps, the hints and the score neither mention the test drive nor move it" {
+  asked = each("check", "traps", "hint", "hint par", "score")
+  expect answer("town 1; drive sr; {asked}") == answer("town 1; {asked}")
+  expect answer("town 1; drive sr; {asked}; map; r") == answer("town 1; drive srr")
+}
+
+test "restart, town and next end the test drive" {
+  (leave, fresh) = each(("restart", "town 1"), ("town 1", "town 1"), ("next", "town 2"))
+  expect answer("town 1; drive sr; {leave}") == answer(fresh)
+  expect answer("town 1; drive sr; {leave}; s") == answer("{fresh}; drive s")
+}
+
+test "after restart, the next move leaves the depot" {
+  restarted = "town 1; drive sr; {each("restart", "town 1")}"
+  expect answer(restarted).ends_with("\nNot served: door 2.")
+  expect answer("{restarted}; s")
+    .contains("\n   1. Leave the depot and go south to C4.\nThe van is")
+}
+
 test "hints lead to a perfect repair" {
   expect answer("hint") == "The surveyor would open B2-C2."
   expect answer("open b2 b3; hint").ends_with("To follow it, close B2-B3 again.")

@@ -165,16 +165,20 @@ pub fn progress(trip: TestDrive) -> List<Text> {
     lines.push("By getting home, it has served {door_list(served)}.")
   }
 
-  place = "at {van.to.name()}, facing {van.heading().name}"
   moves = town.streets.moves(van)
   if moves.is_empty() {
-    lines.push("The van is stuck {place}. Type drive to start again.")
+    lines.push("The van is stuck {place(van)}. Type drive to start again.")
     return lines
   }
 
-  lines.push("The van is {place}. It can go {moves.map(move => move.name).join(" or ")}.")
+  lines.push("The van is {place(van)}. It can go {moves.map(move => move.name).join(" or ")}.")
   prove lines[lines.size - 1].starts_with("The van is at")
   prove not is_warning(lines[lines.size - 1])
   if not Survey(town).has_way_home(van) { lines.push("There's no way home from here.") }
   lines
 }
+
+// Where the next move of a test drive starts from.
+pub fn waiting_place(trip: TestDrive) -> Text { "The test drive waits {place(trip.van())}." }
+
+fn place(van: Lane) -> Text { "at {van.to.name()}, facing {van.heading().name}" }

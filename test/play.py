@@ -179,6 +179,10 @@ def judge_van(town, van, printed):
     assert ("There's no way home from here." in printed) == (options != "" and not gets_home)
 
 
+def waiting_line(route):
+    return f"\nThe test drive waits at {name_of(ahead(*route[-1]))}, facing {route[-1][1]}." if route[1:] else ""
+
+
 def drive_at_random(town, rng, ask):
     """Steers at random, mostly where the van can get home, and ends with a move that may be blocked."""
     route, moves = [town.depot], ""
@@ -200,6 +204,11 @@ def drive_at_random(town, rng, ask):
     served = sorted(number for number, door in town.doors.items() if door in route[:last_home])
     assert re.findall(r"\d+", "".join(re.findall(r"it has served .*", printed))) == served
     judge_van(town, route[-1], printed)
+
+    # Only a drive that's under way adds a line after the verdict, and a new one isn't yet.
+    overview = ask("map")
+    ask("drive")
+    assert overview.split("Allowance:")[1] == ask("map").split("Allowance:")[1] + waiting_line(route)
 
 
 def judge_doors(town, printed):
