@@ -69,7 +69,7 @@ class Town:
         rows = sum(bool(re.match(r" \d  ", line)) for line in picture)
         junctions = {(x, y) for x in range(len(picture[0].split())) for y in range(rows)}
 
-        self.stretches, self.lanes, self.arrows, self.doors = [], set(), set(), {}
+        self.stretches, self.lanes, self.arrows, self.vans, self.doors = [], set(), set(), [], {}
         for start in sorted(junctions):
             for heading, (dx, dy) in STEPS.items():
                 if ahead(start, heading) not in junctions:
@@ -81,6 +81,8 @@ class Town:
                     self.lanes.add((start, heading))
                 if picture[y + dy][x + 2 * dx] in "^>v<":
                     self.arrows.add((start, heading))
+                if picture[y + dy][x + 2 * dx] in "▲►▼◄":
+                    self.vans.append((start, heading))
                 side_x, side_y = STEPS[RIGHT_OF[heading]]
                 building = picture[y + side_y][x + 2 * side_x]
                 if building != " ":
@@ -183,10 +185,10 @@ def waiting_line(route):
     return f"\nThe test drive waits at {name_of(ahead(*route[-1]))}, facing {route[-1][1]}." if route[1:] else ""
 
 
-def drive_at_random(town, rng, ask):
-    """Steers at random, mostly where the van can get home, and ends with a move that may be blocked."""
-    route, moves = [town.depot], ""
-    for _ in range(rng.randrange(80)):
+def steer_at_random(town, route, rng, ask, command=""):
+    """Steers on, mostly where the van can get home, and ends with a move that may be blocked. Returns the whole route."""
+    route, moves = list(route), ""
+    for _ in range(rng.randrange(80 if command else 8)):
         if safe := [move for move in "sr" if after(route[-1], move) in town.lanes - town.trapped]:
             moves += rng.choice(safe)
             route.append(after(route[-1], moves[-1]))
@@ -196,14 +198,20 @@ def drive_at_random(town, rng, ask):
     if not is_blocked:
         route.append(after(route[-1], moves[-1]))
 
-    printed = ask(f"drive {moves}")
+    printed = ask(f"{command} {moves}")
     assert follow_directions(town, printed) == route
+    assert (Town(printed).vans, Town(printed).arrows) == ([route[-1]], set(route) - {route[-1]})
     assert (f"It stopped at move {len(moves)}," in printed) == is_blocked
 
     last_home = max(i for i, lane in enumerate(route) if lane == town.depot)
     served = sorted(number for number, door in town.doors.items() if door in route[:last_home])
     assert re.findall(r"\d+", "".join(re.findall(r"it has served .*", printed))) == served
     judge_van(town, route[-1], printed)
+    return route
+
+
+def drive_at_random(town, rng, ask):
+    route = steer_at_random(town, [town.depot], rng, ask, "drive")
 
     # Only a drive that's under way adds a line after the verdict, and a new one isn't yet.
     overview = ask("map")
@@ -347,11 +355,11 @@ def launch(number):
     def ask(line):
         # A left turn is always refused in one line, which marks the end of the answer.
         print(f"{line}\nleft", file=game.stdin, flush=True)
-        answer = ""
+        answer = []
         for printed in game.stdout:
             if printed.startswith("The van can't turn left."):
-                return answer.strip("\n")
-            answer += printed
+                return "".join(answer).strip("\n")
+            answer.append(printed)
         raise AssertionError("the game ended early")
 
     return game, ask

@@ -1,0 +1,57 @@
+#!/usr/bin/env python3
+"""Changes streets in the middle of test drives in the built game, and keeps the route for itself.
+
+After each change, undo and `map` it checks where the van is drawn and is said to wait, and after each
+line of moves it checks the whole report. With FIRST and LAST it plays that range of towns.
+"""
+import random
+import sys
+from itertools import takewhile
+
+sys.dont_write_bytecode = True
+from play import Town, after, follow_directions, in_each_town, lane_name, launch, steer_at_random, waiting_line
+
+
+def mend_while_driving(start, rng, ask):
+    """Changes streets between lines of moves, often on the van's route or just ahead of it. Ends with a restart."""
+    town, route = start, [start.depot]
+    for _ in range(150):
+        if rng.random() < 0.1:
+            route = steer_at_random(town, [town.depot], rng, ask, "drive")
+        elif rng.random() < 0.7:
+            route = steer_at_random(town, route, rng, ask)
+
+        onward = after(route[-1], rng.choice("sr"))
+        lane = rng.choice([rng.choice(route), onward, rng.choice(start.stretches)])
+        change = f"{'close' if lane in town.lanes else 'open'} {lane_name(lane)}"
+        printed = ask(rng.choice([change, change, change, "undo", "undo", "map"]))
+        if "Allowance:" not in printed:
+            assert "\n" not in printed, "a refusal is one line"
+            continue
+
+        town = Town(printed)
+        route = list(takewhile(lambda driven: driven in town.lanes, route))
+        assert (town.vans, town.arrows) == ([route[-1]], set())
+        assert printed.endswith(waiting_line(route)) and ("waits" in printed) == (len(route) > 1)
+
+    printed = ask("restart")
+    assert Town(printed).vans == [start.depot] and "waits" not in printed
+
+
+def play(number):
+    game, ask = launch(number)
+    start = Town(ask(""))
+    mend_while_driving(start, random.Random(number), ask)
+
+    if number == 1:
+        # A drive of over a million moves, which laps a block and then goes on to B1.
+        assert "The van is at B1" in ask("drive " + "srrsrr" * 170_000 + "srrss")
+        assert ask("open D3 D4").endswith("waits at B1, facing north.")
+        assert ask("close B1 B2").endswith("waits at B2, facing north.")
+        assert len(follow_directions(start, ask("rr"))) == 6 * 170_001 + 1
+
+    game.stdin.close()
+    assert game.wait() == 0
+
+
+in_each_town(range(1, 14), play)
