@@ -35,11 +35,19 @@ pub fn TestDrive.steer(edit self, move: Move) -> Bool {
   true
 }
 
+// Whether this is the earlier drive, all of it or up to a stretch that's now closed.
+pub spec fn TestDrive.is_what_remains_of(self, earlier: TestDrive) -> Bool {
+  @route.is_prefix_of(earlier.route)
+    and (@route.size == earlier.route.size
+      or not @town.streets.open.has(earlier.route[@route.size].stretch()))
+}
+
 // Moves the drive onto the town's changed streets. No route may use a closed stretch, so it's cut
 // back to just before the first one.
 pub fn TestDrive.adapt_to(edit self, town: Town) {
   require town.depot == @town.depot and town.streets.is_open(town.depot.stretch())
-  claim identical(@town, town)
+  claim identical(@town, town) and @is_what_remains_of(old self)
+  claim if (old @town).is_part_of(town) { @route == old @route }
 
   if @route.find_where(lane => not town.streets.is_open(lane.stretch())) is some(closed) {
     @route.truncate(closed)

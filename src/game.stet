@@ -67,6 +67,27 @@ pub fn Game.play(edit self, order: Command) -> List<Text> {
     (old @trip).route.is_prefix_of(@trip.route) and obeys(@trip, (old @trip).route.size, moves)
   }
 
+  // Looking and asking leave the test drive alone. A change or an undo keeps all that's still open.
+  claim if order is :map | :check | :traps | :hint | :hint_par | :score | :help {
+    identical(@trip, old @trip)
+  }
+
+  claim if order is :change(_) | :undo { @trip.is_what_remains_of(old @trip) }
+
+  // Opening a stretch, even by an undo, never moves the van or loses any of the drive.
+  claim if order is :change(change) and change.work is :open { @trip.route == (old @trip).route }
+  claim if order is :undo and (old @works).town.is_part_of(@works.town) {
+    @trip.route == (old @trip).route
+  }
+
+  // The player is told the very place that `:steer` goes on from.
+  claim if order is :map { tells_where_it_waits(result, @trip) }
+  claim if order is :change(change) and (old @works).objection(change) is none {
+    tells_where_it_waits(result, @trip)
+  }
+
+  claim if order is :undo and not identical(self, old self) { tells_where_it_waits(result, @trip) }
+
   // Nothing that the player types makes a kept result worse, or erases the fact of a hint.
   claim @score.is_no_worse_than(old @score)
   claim every number in (old @score).hinted { @score.hinted.has(number) }
@@ -94,7 +115,21 @@ pub fn Game.play(edit self, order: Command) -> List<Text> {
   }
 }
 
+// Whether the last line says where the van is if it has made a move, and otherwise doesn't.
+spec fn tells_where_it_waits(lines: [Text], trip: TestDrive) -> Bool {
+  van = trip.van()
+  lines.size > 0
+    and if trip.route.size > 1 {
+      lines[lines.size - 1]
+        == "The test drive waits at {van.to.name()}, facing {van.heading().name}."
+    } else {
+      not lines[lines.size - 1].starts_with("The test drive")
+    }
+}
+
 pub fn Game.overview(self) -> List<Text> {
+  claim tells_where_it_waits(result, @trip)
+
   (used, allowed) = (@works.used(), @works.puzzle.allowance)
   var lines: List<Text> = ["Town {@number}", ""]
   lines += @draw(van: @trip.van(), arrows: [])
