@@ -318,6 +318,41 @@ fn game_after(commands: Str) -> Game {
   game
 }
 
+test "a hint keeps a closure that the nearest perfect repair has" {
+  expect answer("town 1; close A2 B2; hint") == "The surveyor would open D3-D4."
+
+  var game = game_after("close A2 B2; open A3 B3")
+  expect game.follow(:hint) == [
+    "The surveyor's repair differs from yours. To follow it, close A3-B3 again.",
+    "The surveyor would open D3-D4.",
+    "There's nothing left to mend.",
+  ]
+}
+
+test "a hint keeps the openings that the nearest perfect repair has" {
+  set_time_limit(120s)
+  var game = game_after("town 14; open A1 A2; open G2 G3")
+  expect game.follow(:hint) == [
+    "The surveyor would open C3-C4.",
+    "The surveyor would open C4-D4.",
+    "There's nothing left to mend.",
+  ]
+  expect game.play(:map).join("\n").ends_with(over_par(6))
+}
+
+test "in an untouched town, hints take the fewest changes" {
+  set_time_limit(120s)
+  var game = Game(24)
+  expect game.follow(:hint) == [
+    "The surveyor would open C2-C3.",
+    "The surveyor would open D4-E4.",
+    "The surveyor would open F5-G5.",
+    "The surveyor would open G5-H5.",
+    "Your openings will do. Now close D2-E2.",
+    "There's nothing left to mend.",
+  ]
+}
+
 test "hint par has no step at par, even with a needless change" {
   expect answer("{par_town_4}; hint par") == "You're at par already."
   expect answer("{par_town_9}; close E1 E2; HINT  Par") == "You're at par already."
