@@ -10,12 +10,19 @@ import ./round { round_length }
 import ./survey { Survey }
 import ./town { Town, more_streets_keep_rounds }
 
-// Whether the town is a perfect repair, within the allowance, with a round of at most this length.
+pub spec fn is_perfect_repair(puzzle: Puzzle, town: Town) -> Bool {
+  town.works() and town.is_trap_free() and is_within(puzzle.allowance, puzzle.town, town)
+}
+
+pub spec fn is_nearest_perfect(puzzle: Puzzle, town: Town, goal: Town) -> Bool {
+  is_perfect_repair(puzzle, goal) and every other: Town {
+    if is_perfect_repair(puzzle, other) { distance(town, goal) <= distance(town, other) }
+  }
+}
+
+// Whether the town is a perfect repair with a round of at most this length.
 pub spec fn achieves(puzzle: Puzzle, town: Town, length: Int) -> Bool {
-  town.works()
-    and town.is_trap_free()
-    and is_within(puzzle.allowance, puzzle.town, town)
-    and town.has_round_within(length)
+  is_perfect_repair(puzzle, town) and town.has_round_within(length)
 }
 
 // The length of the shortest round of any perfect repair, and the repairs that have such a round.

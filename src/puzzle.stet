@@ -36,6 +36,15 @@ pub spec fn is_within(allowance: Allowance, start: Town, changed: Town) -> Bool 
     and (changed.depot, changed.doors) == (start.depot, start.doors)
 }
 
+// Whether no opening can be spared in making the town work. Numbered towns are made that way.
+pub spec fn Puzzle.takes_every_opening(self) -> Bool {
+  every town: Town {
+    if town.works() and is_within(@allowance, @town, town) {
+      only_in(town.streets.open, @town.streets.open) == @allowance.openings
+    }
+  }
+}
+
 pub fn Allowance.covers(self, used: Allowance) -> Bool {
   used.openings <= @openings and used.closures <= @closures
 }

@@ -6,7 +6,7 @@ import ./finish {
   same_streets_are_perfect,
 }
 import ./grid { Stretch }
-import ./par { Par }
+import ./par { Par, is_nearest_perfect }
 import ./puzzle {
   Allowance, Puzzle, cost, cost_of_opening, counts_no_more, is_within, list_only_in, only_in,
 }
@@ -121,6 +121,13 @@ pub spec fn Roadworks.is_finishing_step(self, stretch: Stretch) -> Bool {
   }
 }
 
+// Whether some nearest perfect repair has this stretch the other way.
+pub spec fn Roadworks.is_mending_step(self, stretch: Stretch) -> Bool {
+  any goal: Town {
+    is_nearest_perfect(@puzzle, @town, goal) and differs(@town, goal, stretch)
+  }
+}
+
 // Reopening comes before closing. Then the first junction decides, and then east comes before
 // south.
 pub spec fn Roadworks.is_hinted_before(self, a: Stretch, b: Stretch) -> Bool {
@@ -139,6 +146,12 @@ pub fn Roadworks.next_step(self) -> Step? {
 
   claim if result is some(step) and step.aim is :surveyors_repair {
     differs(@town, @puzzle.repaired, step.change.stretch)
+  }
+
+  claim if result is some(step) and not has_finish(@puzzle, @town) {
+    @is_mending_step(step.change.stretch) and every other: Stretch {
+      if @is_mending_step(other) { not @is_before_for_par(other, step.change.stretch) }
+    }
   }
 
   claim if result is some(step) and step.aim is :finish {

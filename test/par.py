@@ -2,7 +2,8 @@
 """Plays the built game for par, and judges it by its own search of every perfect repair.
 
 It makes changes at random and follows both kinds of hint. After each change it checks par, the
-round, the verdict, `hint par` and the score. With FIRST and LAST it plays that range of towns.
+round, the verdict, `hint par`, the score and, if there's no finish, `hint`. With FIRST and LAST it
+plays that range of towns.
 """
 import random
 import re
@@ -35,7 +36,8 @@ def shortest_round(start, open_stretches):
     return route
 
 
-def par_hint(start, now, goals):
+def first_step(start, now, goals):
+    """Returns the words for the first step toward the nearest of these repairs, or None if this is one."""
     fewest = min(len(goal ^ now) for goal in goals)
     steps = {step for goal in goals if len(goal ^ now) == fewest for step in goal ^ now}
     for words, stretches in (
@@ -46,8 +48,20 @@ def par_hint(start, now, goals):
     ):
         if steps & stretches:
             first = min(steps & stretches, key=lambda step: (step[0][1], step[0][0], step[1] == "south"))
-            return f"For par, {words.format(lane_name(first))}."
-    return "You're at par already."
+            return words.format(lane_name(first))
+    return None
+
+
+def par_hint(start, now, goals):
+    step = first_step(start, now, goals)
+    return f"For par, {step}." if step else "You're at par already."
+
+
+def surveyors_hint(start, now, repairs):
+    step = first_step(start, now, repairs)
+    if step.endswith("again"):
+        return f"The surveyor's repair differs from yours. To follow it, {step}."
+    return f"The surveyor would {step}."
 
 
 def play(number):
@@ -81,6 +95,8 @@ def play(number):
             assert printed.endswith(f"\nA perfect repair, but {excess} stretches over par. Look for a shorter one, or type next.")
 
         assert ask("hint par") == par_hint(start, town.open, goals)
+        if not finishes(start, town.open - start.open, closures):
+            assert ask("hint") == surveyors_hint(start, town.open, lengths)
         if results:
             stars, length = min(results, key=lambda result: (-result[0], result[1]))
             earned = "1 star" if stars == 1 else f"{stars} stars"

@@ -317,8 +317,11 @@ def meddle(start, openings, closures, rng, ask):
 
 def follow_hints(start, town, openings, closures, ask):
     """At worst, each of the player's changes is put back, and then the whole allowance is spent."""
+    changed = []
     for _ in range(len(town.open ^ start.open) + openings + closures):
-        if hint := re.search(r"(open|close) \w+-\w+", ask("hint")):
+        if hint := re.search(r"(?:open|close) (\w+-\w+)", ask("hint")):
+            assert hint[1] not in changed, f"the hints change {hint[1]} twice"
+            changed.append(hint[1])
             town = judge(start, ask(hint[0]), ask)
 
     assert not town.waiting and not town.trapped
@@ -392,6 +395,10 @@ def play(number):
     for _ in range(2):
         town = repair_otherwise(start, town, closures, rng, ask)
         town = follow_hints(start, town, openings, closures, ask)
+
+    # One opening short of a perfect repair, all of the player's moves are right.
+    town = judge(start, ask(f"close {lane_name(rng.choice(sorted(town.open - start.open)))}"), ask)
+    follow_hints(start, town, openings, closures, ask)
 
     if number == LAST_TOWN:
         assert "This is the last town." in ask("next")

@@ -133,22 +133,28 @@ proof fn finish_gets_nearer(before: Roadworks, after: Roadworks, stretch: Stretc
   }
 }
 
-// Whatever the player has done so far, each hint is accepted, and they end in a perfect repair. The
-// game never calls this. It's here because a claim can't make the calls that change a town.
-pub fn Roadworks.follow_hints(edit self) {
+// Whatever the player has done so far, each hint is accepted, and they end in a perfect repair. It
+// returns the stretches that they had the player change. The game never calls this. It's here
+// because a claim can't make the calls that change a town.
+pub fn Roadworks.follow_hints(edit self) -> List<Stretch> {
   claim terminates
   claim succeeds and @town.works() and @town.is_trap_free()
   claim identical(@puzzle, old @puzzle)
 
+  // No hint takes back an earlier one.
+  claim if succeeds and @puzzle.takes_every_opening() { result.all_distinct(stretch => stretch) }
+
   // Hints near the surveyor's repair until there's a finish, and from then on they near a finish.
   spec most = 2 * @puzzle.allowance.closures
   spec var left = most
+  var changed = List<Stretch>()
   while @next_step() is some(step) {
     invariant left >= 0 and (left == most or @can_finish_in(left))
     decreases (left, distance(@town, @puzzle.repaired))
 
     spec before = self
     @apply(step.change)
+    changed.push(step.change.stretch)
     proof if step.aim is :finish {
       finish_is_near(before)
       finish_gets_nearer(before, self, step.change.stretch, left)
@@ -158,4 +164,6 @@ pub fn Roadworks.follow_hints(edit self) {
 
     spec left -= Int(step.aim is :finish)
   }
+
+  changed
 }
