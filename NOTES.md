@@ -23,7 +23,7 @@
 7. A change that fits the allowance is accepted, unless it closes the depot's stretch, and undo gives
    me back the town as it was.
 8. Whatever I've changed, each hint is a change that the game accepts, and following the hints ends
-   in a perfect repair.
+   in a perfect repair. It never has me change the same stretch twice.
 9. A number gives the same town in every version of the game.
 10. If my openings can be part of a perfect repair with no other opening, no hint takes one of them
     back.
@@ -48,7 +48,8 @@
 - The allowance is two numbers, one for openings and one for closures. Only the net changes count
   against it. Hints, checks and test drives are free.
 - A town starts in one piece, with at least one trap, and with every door on an open stretch. No
-  two doors are on the same side of the same stretch.
+  two doors are on the same side of the same stretch. It can't be made to work with an opening to
+  spare, which rule 8 relies on.
 - Of two equally short rounds, the one printed goes straight where they first differ. It may pass the
   depot on its way, and calls at each door when it first passes it on the right.
 - A line of moves with a left turn or a reversal in it is refused whole, and one that meets a closed
@@ -64,8 +65,9 @@
 - If there's a finish, a hint is a step toward one of those that take the fewest changes, even while
   a door is unserved. Of all their steps, reopening comes before closing. Then the first junction
   decides, by row and then by column, and then east comes before south.
-- If there's no finish, a hint follows the surveyor's repair, which is the one that the town was made
-  with. It may then tell the player to put back a change that would have led to another.
+- If there's no finish, a hint is a step toward one of the perfect repairs, within the allowance, that
+  take the fewest changes, and it chooses among their steps as `hint par` does. That's all that "the
+  surveyor's repair" means. The two hints have different aims, and may disagree.
 - A town that works but has traps gets "Traps remain" if there's no finish. If there's one, it gets
   "A careless driver", even when every closure has been spent in the wrong place.
 - *Par* is the shortest round of any perfect repair within the allowance. A repair is *at par* when

@@ -203,16 +203,16 @@ fn Game.hint(edit self) -> Text {
   claim result.starts_with("Your openings will do")
     == (has_finish(@works.puzzle, @works.town) and not @works.is_perfect())
 
-  step = @works.next_step() else return "There's nothing left to mend."
+  step = @works.next_step(@par) else return "There's nothing left to mend."
   @score.note_hint(@number)
   advice = "{step.change.work.name} {step.change.stretch.name()}"
   puts_back = @works.changed_stretches().has(step.change.stretch)
   match (step.aim, puts_back) {
     (:finish, true) => "Your openings will do. Now {advice} again."
     (:finish, false) => "Your openings will do. Now {advice}."
-    (:surveyors_repair, true) =>
+    (:nearest_perfect, true) =>
       "The surveyor's repair differs from yours. To follow it, {advice} again."
-    (:surveyors_repair, false) => "The surveyor would {advice}."
+    (:nearest_perfect, false) => "The surveyor would {advice}."
   }
 }
 

@@ -207,7 +207,7 @@ test "a hint frees a closure that's needed elsewhere" {
   expect answer("{own_town_3}; close D1 E1; hint") == "Your openings will do. Now open D1-E1 again."
 }
 
-test "with no finish, a hint follows the surveyor's repair" {
+test "with no finish, a hint is given in the surveyor's name" {
   expect answer("{own_town_5}; close C1 D1; undo; hint")
     == "The surveyor's repair differs from yours. To follow it, close C2-C3 again."
   expect answer("town 1; hint") == "The surveyor would open D3-D4."
@@ -381,10 +381,10 @@ test "a tie between steps to par goes to the first junction" {
   expect answer("town 5; open A1 B1; open A3 B3; close D1 E1").ends_with(at_par)
 }
 
-test "hint par goes on from where plain hints end, and may leave a closure unused" {
+test "hint par goes on from a perfect repair, and may leave a closure unused" {
   set_time_limit(120s)
-  var game = Game(28)
-  _ = game.follow(:hint)
+  var game =
+    game_after("town 28; open B1 C1; open G1 G2; open B4 C4; open D4 E4; close A2 B2; close G2 G3")
   expect game.play(:map).join("\n").ends_with(over_par(10))
   expect game.follow(:hint_par) == [
     "For par, open G2-G3 again.",

@@ -1,4 +1,4 @@
-// Finds a puzzle's par, and every repair that meets it.
+// Finds every perfect repair of a puzzle, its par, and the repairs that meet that.
 part proofs/par
 
 import ./finish {
@@ -20,13 +20,26 @@ pub spec fn is_nearest_perfect(puzzle: Puzzle, town: Town, goal: Town) -> Bool {
   }
 }
 
+spec fn lists_perfect_repairs(found: [Town], puzzle: Puzzle) -> Bool {
+  (every repair in found { is_perfect_repair(puzzle, repair) }) and every town: Town {
+    if is_perfect_repair(puzzle, town) { is_listed(town, found) }
+  }
+}
+
 // Whether the town is a perfect repair with a round of at most this length.
 pub spec fn achieves(puzzle: Puzzle, town: Town, length: Int) -> Bool {
   is_perfect_repair(puzzle, town) and town.has_round_within(length)
 }
 
 // The length of the shortest round of any perfect repair, and the repairs that have such a round.
-pub type Par { pub readonly puzzle: Puzzle, pub readonly length: Size, repairs: List<Town> }
+// The other perfect repairs are kept too, since finding them again would slow down each hint.
+pub type Par {
+  pub readonly puzzle: Puzzle,
+  pub readonly length: Size,
+  repairs: List<Town>,
+  perfect: List<Town>,
+}
+  claim lists_perfect_repairs(@perfect, @puzzle)
   claim @repairs.size > 0 and every repair in @repairs { achieves(@puzzle, repair, @length) }
   claim every town: Town { not achieves(@puzzle, town, @length - 1) }
   claim every town: Town {
@@ -50,23 +63,22 @@ pub spec fn Par.is_nearest_repair(self, town: Town, goal: Town) -> Bool {
 // The shortest round that's known so far, and the repairs that have been found to have it.
 data Leaders { length: Size, repairs: List<Town> }
 
-// Every perfect repair is a finish of some openings that make the town work.
 pub fn Par.new(puzzle: Puzzle) -> Par {
   claim identical(result.puzzle, puzzle)
 
   var leaders = Leaders { length: round_length(puzzle.repaired), repairs: [] }
-  candidates = working_openings(puzzle)
-  for index, opened in candidates {
-    invariant every i in 0..index { leaders.match_finishes(puzzle, candidates[i]) }
+  perfect = perfect_repairs(puzzle)
+  for index, repair in perfect {
+    invariant every i in 0..index { leaders.match_streets(perfect[i]) }
 
-    leaders.try_finishes(puzzle, opened)
+    leaders.try_repair(puzzle, repair)
   }
 
   prove every town: Town {
     if achieves(puzzle, town, leaders.length) { leaders.match_town(town) }
   }
 
-  Par { puzzle, length: leaders.length, repairs: leaders.repairs }
+  Par { puzzle, length: leaders.length, repairs: leaders.repairs, perfect }
 }
 
 // The repairs at par that take the fewest changes from this town.
@@ -79,22 +91,14 @@ pub fn Par.nearest_repairs(self, town: Town) -> List<Town> {
   nearest_of(town, @repairs)
 }
 
-fn Leaders.try_finishes(edit self, puzzle: Puzzle, opened: Town) {
-  proved require @are_real(puzzle) and is_working_unclosed(puzzle, opened)
-  claim @are_real(puzzle) and @match_all_of(old self) and @match_finishes(puzzle, opened)
-
-  // No closure makes a round shorter.
-  if round_length(opened) > @length {
-    proof finishes_are_no_shorter(self, puzzle, opened)
-    return
+// The perfect repairs that take the fewest changes from this town, at par or not.
+pub fn Par.nearest_perfect(self, town: Town) -> List<Town> {
+  claim result.size > 0 and every goal in result { is_nearest_perfect(@puzzle, town, goal) }
+  claim every goal: Town {
+    if is_nearest_perfect(@puzzle, town, goal) { is_listed(goal, result) }
   }
 
-  found = finishes(puzzle, opened)
-  for index, repair in found {
-    invariant every i in 0..index { @match_streets(found[i]) }
-
-    @try_repair(puzzle, repair)
-  }
+  nearest_of(town, @perfect)
 }
 
 fn Leaders.try_repair(edit self, puzzle: Puzzle, repair: Town) {
@@ -105,6 +109,15 @@ fn Leaders.try_repair(edit self, puzzle: Puzzle, repair: Town) {
   proof same_streets_are_as_long(repair, length)
   if length < @length { self = Leaders { length, repairs: [] } }
   if length == @length { @repairs.push(repair) }
+}
+
+// Every perfect repair is a finish of some openings that make the town work.
+fn perfect_repairs(puzzle: Puzzle) -> List<Town> {
+  claim lists_perfect_repairs(result, puzzle)
+
+  var found = List<Town>()
+  for opened in working_openings(puzzle) { found += finishes(puzzle, opened) }
+  found
 }
 
 // The towns that work, of all those that openings alone can make within the allowance.

@@ -17,6 +17,7 @@ fn expect_true_par(puzzle: Puzzle) {
   try_everything(puzzle, puzzle.town, puzzle.town.streets.stretches(), edit perfect)
 
   par = Par(puzzle)
+  expect par.perfect.size == perfect.size and perfect.all(town => par.perfect.has(town))
   expect perfect.map(town => round_length(town)).min() == par.length
   best = perfect.filter(town => round_length(town) == par.length)
   expect par.repairs.size == best.size and best.all(town => par.repairs.has(town))

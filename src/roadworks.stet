@@ -23,7 +23,7 @@ pub data Change { work: Work, stretch: Stretch }
 // A change to hint at, and the kind of repair that it leads toward.
 pub data Step { change: Change, aim: Aim }
 
-pub type Aim = finish | surveyors_repair
+pub type Aim = finish | nearest_perfect
 
 pub type Refusal = outside_town | already_so | depot_street | over_allowance
 
@@ -137,15 +137,12 @@ pub spec fn Roadworks.is_hinted_before(self, a: Stretch, b: Stretch) -> Bool {
   a.second.column > b.second.column
 }
 
-// The next step toward a nearest finish or, if there's no finish, toward the puzzle's own repair.
-pub fn Roadworks.next_step(self) -> Step? {
+// The next step toward a nearest finish or, if there's no finish, toward a nearest perfect repair.
+pub fn Roadworks.next_step(self, par: Par) -> Step? {
+  proved require identical(par.puzzle, @puzzle)
   claim (result is none) == @is_perfect()
   claim if result is some(step) {
     @objection(step.change) is none and (step.aim is :finish) == has_finish(@puzzle, @town)
-  }
-
-  claim if result is some(step) and step.aim is :surveyors_repair {
-    differs(@town, @puzzle.repaired, step.change.stretch)
   }
 
   claim if result is some(step) and not has_finish(@puzzle, @town) {
@@ -167,7 +164,7 @@ pub fn Roadworks.next_step(self) -> Step? {
 
   nearest = nearest_finishes(@puzzle, @town)
   if nearest.is_empty() {
-    return Step { change: try @change_toward([@puzzle.repaired]), aim: :surveyors_repair }
+    return Step { change: try @change_toward(par.nearest_perfect(@town)), aim: :nearest_perfect }
   }
 
   change = try @change_toward(nearest)

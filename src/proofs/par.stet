@@ -1,4 +1,4 @@
-// Why the search for par misses no perfect repair that could meet it or beat it.
+// Why the search misses no perfect repair, and finds all those at par.
 part of par
 
 spec fn is_working(puzzle: Puzzle, town: Town) -> Bool {
@@ -27,26 +27,9 @@ spec fn Leaders.match_streets(self, repair: Town) -> Bool {
   }
 }
 
-spec fn Leaders.match_finishes(self, puzzle: Puzzle, opened: Town) -> Bool {
-  every town: Town {
-    if is_finish(puzzle, opened, town) { @match_town(town) }
-  }
-}
-
 spec fn Leaders.match_all_of(self, earlier: Leaders) -> Bool {
   every town: Town {
     if earlier.match_town(town) { @match_town(town) }
-  }
-}
-
-proof fn finishes_are_no_shorter(leaders: Leaders, puzzle: Puzzle, opened: Town) {
-  require puzzle.town.is_part_of(opened) and not opened.has_round_within(leaders.length)
-  claim leaders.match_finishes(puzzle, opened)
-
-  prove every town: Town {
-    if is_finish(puzzle, opened, town) { leaders.match_town(town) }
-  } by {
-    more_streets_keep_rounds(town, opened, leaders.length)
   }
 }
 

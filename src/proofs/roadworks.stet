@@ -136,7 +136,8 @@ proof fn finish_gets_nearer(before: Roadworks, after: Roadworks, stretch: Stretc
 // Whatever the player has done so far, each hint is accepted, and they end in a perfect repair. It
 // returns the stretches that they had the player change. The game never calls this. It's here
 // because a claim can't make the calls that change a town.
-pub fn Roadworks.follow_hints(edit self) -> List<Stretch> {
+pub fn Roadworks.follow_hints(edit self, par: Par) -> List<Stretch> {
+  proved require identical(par.puzzle, @puzzle)
   claim terminates
   claim succeeds and @town.works() and @town.is_trap_free()
   claim identical(@puzzle, old @puzzle)
@@ -148,7 +149,7 @@ pub fn Roadworks.follow_hints(edit self) -> List<Stretch> {
   spec most = 2 * @puzzle.allowance.closures
   spec var left = most
   var changed = List<Stretch>()
-  while @next_step() is some(step) {
+  while @next_step(par) is some(step) {
     invariant left >= 0 and (left == most or @can_finish_in(left))
     decreases (left, distance(@town, @puzzle.repaired))
 
