@@ -116,7 +116,14 @@ fn perfect_repairs(puzzle: Puzzle) -> List<Town> {
   claim lists_perfect_repairs(result, puzzle)
 
   var found = List<Town>()
-  for opened in working_openings(puzzle) { found += finishes(puzzle, opened) }
+  candidates = working_openings(puzzle)
+  for index, opened in candidates {
+    invariant every repair in found { is_perfect_repair(puzzle, repair) }
+    invariant every i in 0..index { lists_finishes(found, puzzle, candidates[i]) }
+
+    found += finishes(puzzle, opened)
+  }
+
   found
 }
 

@@ -6,7 +6,7 @@ import ./finish {
   same_streets_are_perfect,
 }
 import ./grid { Stretch }
-import ./par { Par, is_nearest_perfect }
+import ./par { Par, is_nearest_perfect, is_perfect_repair }
 import ./puzzle {
   Allowance, Puzzle, cost, cost_of_opening, counts_no_more, is_within, list_only_in, only_in,
 }

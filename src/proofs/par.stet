@@ -9,7 +9,13 @@ spec fn is_working_unclosed(puzzle: Puzzle, town: Town) -> Bool {
   is_working(puzzle, town) and puzzle.town.is_part_of(town)
 }
 
-// Until a repair is listed, the length is that of the surveyor's.
+spec fn lists_finishes(found: [Town], puzzle: Puzzle, opened: Town) -> Bool {
+  every town: Town {
+    if is_finish(puzzle, opened, town) { is_listed(town, found) }
+  }
+}
+
+// Until a repair is listed, the length is that of the puzzle's own.
 spec fn Leaders.are_real(self, puzzle: Puzzle) -> Bool {
   (@repairs.size > 0 or achieves(puzzle, puzzle.repaired, @length))
     and every repair in @repairs { achieves(puzzle, repair, @length) }

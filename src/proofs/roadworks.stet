@@ -115,12 +115,14 @@ proof fn step_gets_nearer(before: Town, after: Town, goal: Town, stretch: Stretc
   }
 }
 
-proof fn finish_gets_nearer(before: Roadworks, after: Roadworks, stretch: Stretch, left: Int) {
-  require identical(before.puzzle, after.puzzle)
-  require every other: Stretch {
-    differs(before.town, after.town, other) == (other == stretch)
-  }
+// Whether a change to just this stretch has been made since then.
+spec fn Roadworks.follows(self, before: Roadworks, stretch: Stretch) -> Bool {
+  identical(before.puzzle, @puzzle)
+    and every other: Stretch { differs(before.town, @town, other) == (other == stretch) }
+}
 
+proof fn finish_gets_nearer(before: Roadworks, after: Roadworks, stretch: Stretch, left: Int) {
+  require after.follows(before, stretch)
   require before.is_finishing_step(stretch), before.can_finish_in(left)
   claim after.can_finish_in(left - 1) and left > 0
 
@@ -130,6 +132,141 @@ proof fn finish_gets_nearer(before: Roadworks, after: Roadworks, stretch: Stretc
     }
   } by {
     step_gets_nearer(before.town, after.town, goal, stretch)
+  }
+}
+
+spec fn Roadworks.can_mend_in(self, changes: Int) -> Bool {
+  any goal: Town {
+    is_perfect_repair(@puzzle, goal) and distance(@town, goal) <= changes
+  }
+}
+
+proof fn repair_gets_nearer(before: Roadworks, after: Roadworks, stretch: Stretch, left: Int) {
+  require after.follows(before, stretch)
+  require before.is_mending_step(stretch), before.can_mend_in(left)
+  claim after.can_mend_in(left - 1) and left > 0
+
+  prove every goal: Town {
+    if is_nearest_perfect(before.puzzle, before.town, goal)
+        and differs(before.town, goal, stretch) {
+      distance(after.town, goal) <= left - 1
+    }
+  } by {
+    step_gets_nearer(before.town, after.town, goal, stretch)
+  }
+}
+
+// Whether hints are heading for this repair, among others.
+spec fn Roadworks.heads_for(self, goal: Town) -> Bool {
+  if has_finish(@puzzle, @town) {
+    is_nearest_finish(@puzzle, @town, goal)
+  } else {
+    is_nearest_perfect(@puzzle, @town, goal)
+  }
+}
+
+// Whether every repair that hints are heading for has these stretches as they now are.
+spec fn Roadworks.has_settled(self, stretches: [Stretch]) -> Bool {
+  every goal: Town {
+    if @heads_for(goal) {
+      every stretch in stretches { not differs(@town, goal, stretch) }
+    }
+  }
+}
+
+// Whether no repair that takes the fewest changes closes one of the player's openings.
+spec fn Roadworks.keeps_openings(self) -> Bool {
+  every stretch: Stretch {
+    if @is_mending_step(stretch) { @turn_of(stretch) != 2 }
+  }
+}
+
+// A finish can only turn up with the last opening. Openings are taken back before any is made, so
+// the repair that this one was made for has all of the others too, and is itself a finish.
+proof fn last_opening_finishes(before: Roadworks, after: Roadworks, goal: Town, stretch: Stretch) {
+  require after.follows(before, stretch), before.puzzle.takes_every_opening()
+  require not has_finish(before.puzzle, before.town), has_finish(after.puzzle, after.town)
+  require is_nearest_perfect(before.puzzle, before.town, goal), differs(before.town, goal, stretch)
+  require before.turn_of(stretch) <= 2 or before.keeps_openings()
+  claim is_finish(after.puzzle, after.town, goal)
+
+  (puzzle, start) = (before.puzzle, before.puzzle.town.streets.open)
+  (was, now, end) = (before.town.streets.open, after.town.streets.open, goal.streets.open)
+  prove every other: Town {
+    if is_finish(puzzle, after.town, other) {
+      only_in(now, start) == puzzle.allowance.openings and not start.has(stretch)
+    }
+  } by {
+    counts_no_more(other.streets.open, start, now, start)
+    prove not is_finish(puzzle, before.town, other)
+  }
+
+  if was.has(stretch) { cost_of_opening(start, now, was, stretch) }
+  prove before.turn_of(stretch) == 3
+  prove every other: Stretch {
+    if now.has(other) and not start.has(other) { end.has(other) }
+  } by {
+    prove if other != stretch and differs(before.town, goal, other) {
+      before.is_mending_step(other)
+    }
+  }
+
+  prove every other: Stretch {
+    if end.has(other) and not start.has(other) { now.has(other) }
+  } by {
+    if not now.has(other) {
+      pigeonhole(list_only_in(now, start) + [other], part => part, list_only_in(end, start))
+    }
+  }
+}
+
+// After a step toward one repair, hints head only for repairs that called for that step too.
+proof fn no_goal_is_new(before: Roadworks, after: Roadworks, goal: Town, stretch: Stretch) {
+  require after.follows(before, stretch)
+  require before.heads_for(goal), differs(before.town, goal, stretch)
+  require if has_finish(after.puzzle, after.town) { is_finish(after.puzzle, after.town, goal) }
+  claim every other: Town {
+    if after.heads_for(other) {
+      before.heads_for(other) and not differs(after.town, other, stretch)
+    }
+  } by {
+    step_gets_nearer(before.town, after.town, goal, stretch)
+    if differs(before.town, other, stretch) {
+      step_gets_nearer(before.town, after.town, other, stretch)
+    } else {
+      step_gets_nearer(after.town, before.town, other, stretch)
+    }
+
+    prove if has_finish(before.puzzle, before.town) {
+      is_finish(after.puzzle, after.town, goal) and is_finish(before.puzzle, before.town, other)
+    }
+
+    prove distance(after.town, other) <= distance(after.town, goal)
+    prove distance(before.town, goal) <= distance(before.town, other)
+  }
+}
+
+proof fn hint_settles(before: Roadworks, after: Roadworks, changed: [Stretch], stretch: Stretch) {
+  require after.follows(before, stretch), before.puzzle.takes_every_opening()
+  require before.has_settled(changed)
+  require if has_finish(before.puzzle, before.town) {
+    before.is_finishing_step(stretch)
+  } else {
+    before.is_mending_step(stretch) and (before.turn_of(stretch) <= 2 or before.keeps_openings())
+  }
+
+  claim not changed.has(stretch) and after.has_settled(changed + [stretch])
+
+  prove every goal: Town {
+    if before.heads_for(goal) and differs(before.town, goal, stretch) {
+      not changed.has(stretch) and after.has_settled(changed + [stretch])
+    }
+  } by {
+    if not has_finish(before.puzzle, before.town) and has_finish(after.puzzle, after.town) {
+      last_opening_finishes(before, after, goal, stretch)
+    }
+
+    no_goal_is_new(before, after, goal, stretch)
   }
 }
 
@@ -145,25 +282,36 @@ pub fn Roadworks.follow_hints(edit self, par: Par) -> List<Stretch> {
   // No hint takes back an earlier one.
   claim if succeeds and @puzzle.takes_every_opening() { result.all_distinct(stretch => stretch) }
 
-  // Hints near the surveyor's repair until there's a finish, and from then on they near a finish.
+  // Hints near a perfect repair until there's a finish, and from then on they near a finish.
   spec most = 2 * @puzzle.allowance.closures
   spec var left = most
+  spec var far = distance(@town, par.some_repair())
   var changed = List<Stretch>()
   while @next_step(par) is some(step) {
-    invariant left >= 0 and (left == most or @can_finish_in(left))
-    decreases (left, distance(@town, @puzzle.repaired))
+    invariant left >= 0 and far >= 0
+    invariant if left == most { @can_mend_in(far) } else { @can_finish_in(left) }
+    invariant if @puzzle.takes_every_opening() {
+      changed.all_distinct(stretch => stretch) and @has_settled(changed)
+    }
+
+    decreases (left, far)
 
     spec before = self
     @apply(step.change)
-    changed.push(step.change.stretch)
     proof if step.aim is :finish {
       finish_is_near(before)
       finish_gets_nearer(before, self, step.change.stretch, left)
     } else {
-      step_gets_nearer(before.town, @town, @puzzle.repaired, step.change.stretch)
+      repair_gets_nearer(before, self, step.change.stretch, far)
     }
 
+    proof if @puzzle.takes_every_opening() {
+      hint_settles(before, self, changed, step.change.stretch)
+    }
+
+    changed.push(step.change.stretch)
     spec left -= Int(step.aim is :finish)
+    spec far -= Int(step.aim is :nearest_perfect)
   }
 
   changed
