@@ -160,6 +160,30 @@ test "a drive that's cut back says where it now waits, unless no move is left" {
   expect answer("town 1; drive srrssrs; close C3 C4") == answer("town 1; close C3 C4")
 }
 
+fn cut_back(name: Str) -> Text {
+  "\nThe van had driven {name}, so its drive is cut back to just before that."
+}
+
+test "a closure that cuts the drive back says so, and no later answer does" {
+  cut = "town 1; drive srrsrrsrrss; close B2 C2"
+  expect answer(cut)
+    .ends_with("\nNot served: door 2." + cut_back("B2-C2") + waits("B2, facing north"))
+  expect answer("{cut}; {each("map", "map; undo")}")
+    .ends_with("\nNot served: door 2." + waits("B2, facing north"))
+}
+
+test "a closure that leaves no move of the drive says that the van is back at the depot" {
+  expect answer("town 1; drive srrssrsrs; close C3 C4").ends_with(
+    "\nNot served: doors 1, 2 and 3.\nThe van had driven C3-C4, so it's back at the depot."
+  )
+}
+
+test "an undo that cuts the drive back says so, and a closure off the route doesn't" {
+  cut = "town 1; open D3 D4; drive srrssrsrss; undo"
+  expect answer(cut).ends_with(cut_back("D3-D4") + waits("D3, facing south"))
+  expect answer("{cut}; close A2 B2").ends_with("\nNot served: door 2." + waits("D3, facing south"))
+}
+
 test "check, traps, the hints and the score neither mention the test drive nor move it" {
   asked = each("check", "traps", "hint", "hint par", "score")
   expect answer("town 1; drive sr; {asked}") == answer("town 1; {asked}")
