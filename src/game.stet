@@ -88,6 +88,9 @@ pub fn Game.play(edit self, order: Command) -> List<Text> {
 
   claim if order is :undo and not identical(self, old self) { tells_where_it_waits(result, @trip) }
 
+  // The player is told of a cut if, and only if, there was one. A one-line refusal cuts nothing.
+  claim if order is :map | :change(_) | :undo { tells_of_any_cut(result, old @trip, @trip) }
+
   // Nothing that the player types makes a kept result worse, or erases the fact of a hint.
   claim @score.is_no_worse_than(old @score)
   claim every number in (old @score).hinted { @score.hinted.has(number) }
@@ -124,6 +127,24 @@ spec fn tells_where_it_waits(lines: [Text], trip: TestDrive) -> Bool {
         == "The test drive waits at {van.to.name()}, facing {van.heading().name}."
     } else {
       not lines[lines.size - 1].starts_with("The test drive")
+    }
+}
+
+// Whether the line before any on where the van waits names the first stretch that the drive has
+// lost, and is about something else if it has lost none.
+spec fn tells_of_any_cut(lines: [Text], before: TestDrive, trip: TestDrive) -> Bool {
+  kept = trip.route.size
+  at = lines.size - if kept > 1 { 2 } else { 1 }
+  if kept >= before.route.size {
+    return at < 0 or not lines[at].starts_with("The van had driven")
+  }
+
+  name = before.route[kept].stretch().name()
+  at >= 0
+    and if kept > 1 {
+      lines[at] == "The van had driven {name}, so its drive is cut back to just before that."
+    } else {
+      lines[at] == "The van had driven {name}, so it's back at the depot."
     }
 }
 

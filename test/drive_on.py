@@ -1,15 +1,25 @@
 #!/usr/bin/env python3
 """Changes streets in the middle of test drives in the built game, and keeps the route for itself.
 
-After each change, undo and `map` it checks where the van is drawn and is said to wait, and after each
-line of moves it checks the whole report. With FIRST and LAST it plays that range of towns.
+After each change, undo and `map` it checks where the van is drawn and is said to wait, and what's said
+of cutting the drive back. After each line of moves it checks the whole report. With FIRST and LAST it
+plays that range of towns.
 """
 import random
 import sys
 from itertools import takewhile
 
 sys.dont_write_bytecode = True
-from play import Town, after, follow_directions, in_each_town, lane_name, launch, steer_at_random, waiting_line
+from play import Town, after, follow_directions, in_each_town, lane_name, launch, opposite, steer_at_random, waiting_line
+
+
+def cut_line(driven, kept):
+    if kept == driven:
+        return ""
+    lane = driven[len(kept)]
+    name = lane_name(lane if lane[1] in ("east", "south") else opposite(lane))
+    outcome = "its drive is cut back to just before that" if kept[1:] else "it's back at the depot"
+    return f"\nThe van had driven {name}, so {outcome}."
 
 
 def mend_while_driving(start, rng, ask):
@@ -30,9 +40,13 @@ def mend_while_driving(start, rng, ask):
             continue
 
         town = Town(printed)
-        route = list(takewhile(lambda driven: driven in town.lanes, route))
+        driven, route = route, list(takewhile(lambda lane: lane in town.lanes, route))
         assert (town.vans, town.arrows) == ([route[-1]], set())
         assert printed.endswith(waiting_line(route)) and ("waits" in printed) == (len(route) > 1)
+
+        verdict = ask("check").splitlines()[-1]
+        assert printed.endswith(f"\n{verdict}{cut_line(driven, route)}{waiting_line(route)}")
+        assert printed.count("had driven") == (route != driven)
 
     printed = ask("restart")
     assert Town(printed).vans == [start.depot] and "waits" not in printed
