@@ -1,14 +1,5 @@
 # Notes
 
-## Open questions
-
-- **What should happen when a change or an undo closes a stretch that the test drive has used?** The
-  ticket "Drive on after a change" says that the van waits where it is, and that its report still
-  gives the route from the depot. That route would then use a closed stretch, which rule 1 forbids.
-  So the drive is cut back to just before it first entered that stretch, and the usual last line says
-  where it now waits. If that leaves no move, the drive is over, and only the map shows that the van
-  is back at the depot. Should the game say that it has cut the drive back, or end it instead?
-
 ## Rules that must always hold
 
 1. No route that I'm shown turns left, reverses or uses a closed stretch.
@@ -36,6 +27,7 @@
 14. Nothing that I type makes a town's kept result worse.
 15. Opening a stretch never moves the van, or loses any of my test drive.
 16. When I'm told where the test drive waits, my next move starts from there.
+17. I'm told that a change or an undo has cut my test drive back if, and only if, it has.
 
 ## Other rules
 
@@ -57,6 +49,8 @@
 - After a change or an undo, the test drive keeps its route as far as that's still open, and goes on
   from there. What was cut off doesn't come back when the stretch is reopened. `restart`, `next` and
   `town` end the drive.
+- The line that tells of a cut comes straight after the verdict, and names the stretch. If no move is
+  left, it says that the van is back at the depot. No later answer repeats it.
 - A test drive is *under way* once it has made a move, even if it has since come home. While one is,
   the answers to `map`, an accepted change and an undo draw the van where it waits, with no arrows,
   and end by saying where that is. `traps` still draws the van at the depot.

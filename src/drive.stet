@@ -1,5 +1,5 @@
 // A test drive, on which the player steers.
-import ./grid { Lane, Move, is_move }
+import ./grid { Lane, Move, Stretch, is_move }
 import ./streets { Journey }
 import ./town { Town, loop_serves }
 
@@ -42,18 +42,24 @@ pub spec fn TestDrive.is_what_remains_of(self, earlier: TestDrive) -> Bool {
       or not @town.streets.open.has(earlier.route[@route.size].stretch()))
 }
 
+// The stretch that the earlier drive took next, if this one is shorter.
+pub spec fn TestDrive.first_lost(self, earlier: TestDrive) -> Stretch? {
+  if @route.size < earlier.route.size { earlier.route[@route.size].stretch() } else { none }
+}
+
 // Moves the drive onto the town's changed streets. No route may use a closed stretch, so it's cut
-// back to just before the first one.
-pub fn TestDrive.adapt_to(edit self, town: Town) {
+// back to just before the first one, which is returned.
+pub fn TestDrive.adapt_to(edit self, town: Town) -> Stretch? {
   require town.depot == @town.depot and town.streets.is_open(town.depot.stretch())
   claim identical(@town, town) and @is_what_remains_of(old self)
   claim if (old @town).is_part_of(town) { @route == old @route }
-
-  if @route.find_where(lane => not town.streets.is_open(lane.stretch())) is some(closed) {
-    @route.truncate(closed)
-  }
+  claim result == @first_lost(old self)
 
   @town = town
+  closed = try @route.find_where(lane => not town.streets.is_open(lane.stretch()))
+  cut_at = @route[closed].stretch()
+  @route.truncate(closed)
+  cut_at
 }
 
 pub spec fn TestDrive.got_home_from(self, lane: Lane) -> Bool {

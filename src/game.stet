@@ -88,8 +88,15 @@ pub fn Game.play(edit self, order: Command) -> List<Text> {
 
   claim if order is :undo and not identical(self, old self) { tells_where_it_waits(result, @trip) }
 
-  // The player is told of a cut if, and only if, there was one. A one-line refusal cuts nothing.
-  claim if order is :map | :change(_) | :undo { tells_of_any_cut(result, old @trip, @trip) }
+  // The player is told of a cut if, and only if, there was one. A refusal cuts nothing.
+  claim if order is :map { tells_of_any_cut(result, @trip, none) }
+  claim if order is :change(change) and (old @works).objection(change) is none {
+    tells_of_any_cut(result, @trip, @trip.first_lost(old @trip))
+  }
+
+  claim if order is :undo and not identical(self, old self) {
+    tells_of_any_cut(result, @trip, @trip.first_lost(old @trip))
+  }
 
   // Nothing that the player types makes a kept result worse, or erases the fact of a hint.
   claim @score.is_no_worse_than(old @score)
@@ -130,26 +137,23 @@ spec fn tells_where_it_waits(lines: [Text], trip: TestDrive) -> Bool {
     }
 }
 
-// Whether the line before any on where the van waits names the first stretch that the drive has
-// lost, and is about something else if it has lost none.
-spec fn tells_of_any_cut(lines: [Text], before: TestDrive, trip: TestDrive) -> Bool {
-  kept = trip.route.size
-  at = lines.size - if kept > 1 { 2 } else { 1 }
-  if kept >= before.route.size {
-    return at < 0 or not lines[at].starts_with("The van had driven")
-  }
-
-  name = before.route[kept].stretch().name()
+// Whether the last line, apart from any on where the van waits, tells of this cut, or else of none.
+spec fn tells_of_any_cut(lines: [Text], trip: TestDrive, cut_at: Stretch?) -> Bool {
+  at = lines.size - if trip.route.size > 1 { 2 } else { 1 }
+  closed = cut_at else return at < 0 or not lines[at].starts_with("The van had driven")
   at >= 0
-    and if kept > 1 {
-      lines[at] == "The van had driven {name}, so its drive is cut back to just before that."
+    and if trip.route.size > 1 {
+      lines[at]
+        == "The van had driven {closed.name()}, so its drive is cut back to just before that."
     } else {
-      lines[at] == "The van had driven {name}, so it's back at the depot."
+      lines[at] == "The van had driven {closed.name()}, so it's back at the depot."
     }
 }
 
-pub fn Game.overview(self) -> List<Text> {
+// `cut_at` is given by a change or an undo that has just cut the test drive back.
+pub fn Game.overview(self, cut_at: Stretch? = none) -> List<Text> {
   claim tells_where_it_waits(result, @trip)
+  claim tells_of_any_cut(result, @trip, cut_at)
 
   (used, allowed) = (@works.used(), @works.puzzle.allowance)
   var lines: List<Text> = ["Town {@number}", ""]
@@ -161,6 +165,7 @@ pub fn Game.overview(self) -> List<Text> {
   )
   lines.push("Par: {@par.length} stretches.")
   lines += report.verdict(@par, Survey(@works.town))
+  if cut_at is some(closed) { lines.push(report.cut_back(@trip, closed)) }
   if @trip.is_under_way() { lines.push(report.waiting_place(@trip)) }
   lines
 }
@@ -248,9 +253,9 @@ fn Game.par_hint(edit self) -> Text {
 
 fn Game.change(edit self, change: Change) -> List<Text> {
   @works.apply(change) catch refusal { return [refusal_message(change, refusal)] }
-  @trip.adapt_to(@works.town)
+  cut_at = @trip.adapt_to(@works.town)
   @record_result()
-  @overview()
+  @overview(cut_at)
 }
 
 spec fn Game.stars(self) -> Int {
@@ -286,8 +291,8 @@ fn Game.record_result(edit self) {
 
 fn Game.undo(edit self) -> List<Text> {
   if not @works.undo() { return ["There's nothing to undo."] }
-  @trip.adapt_to(@works.town)
-  @overview()
+  cut_at = @trip.adapt_to(@works.town)
+  @overview(cut_at)
 }
 
 fn refusal_message(change: Change, refusal: Refusal) -> Text {

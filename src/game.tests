@@ -157,7 +157,8 @@ test "a drive that's cut back says where it now waits, unless no move is left" {
   expect answer("town 1; drive srrssrs; close B1 B2").ends_with(waits("B2, facing north"))
   expect answer("town 1; drive srrssrsrss; open D3 D4; sr; undo")
     .ends_with(waits("D3, facing south"))
-  expect answer("town 1; drive srrssrs; close C3 C4") == answer("town 1; close C3 C4")
+  expect answer("town 1; drive srrssrs; close C3 C4")
+    == answer("town 1; close C3 C4") + "\nThe van had driven C3-C4, so it's back at the depot."
 }
 
 fn cut_back(name: Str) -> Text {

@@ -3,7 +3,7 @@ import unicode
 import ./directions { describe_route, door_list }
 import ./drive { TestDrive }
 import ./finish { finishes, has_finish }
-import ./grid { Lane }
+import ./grid { Lane, Stretch }
 import ./par { Par }
 import ./puzzle { is_within }
 import ./reach { Reach }
@@ -28,6 +28,9 @@ pub fn verdict(par: Par, survey: Survey) -> List<Text> {
     == (survey.town.works() and survey.town.is_trap_free())
 
   claim if survey.town.works() { result[result.size - 1] == outlook(par, survey) }
+
+  // Its last line can't be taken for one of those on the test drive, which may come next.
+  claim not result[result.size - 1].starts_with("The ")
 
   town = survey.town
   round = delivery_round(town) else return ["Not served: {door_list(waiting_doors(survey))}."]
@@ -176,6 +179,15 @@ pub fn progress(trip: TestDrive) -> List<Text> {
   prove not is_warning(lines[lines.size - 1])
   if not Survey(town).has_way_home(van) { lines.push("There's no way home from here.") }
   lines
+}
+
+// What's left of a test drive, now that a stretch on its route has been closed.
+pub fn cut_back(trip: TestDrive, closed: Stretch) -> Text {
+  if trip.is_under_way() {
+    "The van had driven {closed.name()}, so its drive is cut back to just before that."
+  } else {
+    "The van had driven {closed.name()}, so it's back at the depot."
+  }
 }
 
 // Where the next move of a test drive starts from.
