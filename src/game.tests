@@ -185,6 +185,18 @@ test "an undo that cuts the drive back says so, and a closure off the route does
   expect answer("{cut}; close A2 B2").ends_with("\nNot served: door 2." + waits("D3, facing south"))
 }
 
+test "traps draws the van where it waits, over the arrow there, and says where that is" {
+  fresh = answer("town 1; traps")
+  expect fresh.contains(">─┐") and fresh.count("coming from") == 2
+  expect answer("town 1; drive srrssrs; traps")
+    == fresh.replace("▼", "│").replace(">─┐", "►─┐") + waits("D1, facing east")
+}
+
+test "traps says where the van waits even if there are none" {
+  expect answer("town 1; drive srrssrs; open D3 D4; close A2 B2; traps")
+    .ends_with("\nNo traps: wherever the van can go, it can get home." + waits("D1, facing east"))
+}
+
 test "check, traps, the hints and the score neither mention the test drive nor move it" {
   asked = each("check", "traps", "hint", "hint par", "score")
   expect answer("town 1; drive sr; {asked}") == answer("town 1; {asked}")
