@@ -81,7 +81,7 @@ pub fn Game.play(edit self, order: Command) -> List<Text> {
   }
 
   // The player is told the very place that `:steer` goes on from.
-  claim if order is :map { tells_where_it_waits(result, @trip) }
+  claim if order is :map | :traps { tells_where_it_waits(result, @trip) }
   claim if order is :change(change) and (old @works).objection(change) is none {
     tells_where_it_waits(result, @trip)
   }
@@ -97,6 +97,9 @@ pub fn Game.play(edit self, order: Command) -> List<Text> {
   claim if order is :undo and not identical(self, old self) {
     tells_of_any_cut(result, @trip, @trip.first_lost(old @trip))
   }
+
+  // Every map is drawn by the one function that's held to putting the van in the right place.
+  claim never uses map.draw except [Game.draw]
 
   // Nothing that the player types makes a kept result worse, or erases the fact of a hint.
   claim @score.is_no_worse_than(old @score)
@@ -171,6 +174,9 @@ pub fn Game.overview(self, cut_at: Stretch? = none) -> List<Text> {
 }
 
 fn Game.draw(self, van: Lane, arrows: [Lane]) -> List<Text> {
+  // The van is drawn where `steer` goes on from.
+  claim before map.draw(_, marks) { marks.van == @trip.van() }
+
   map.draw(@works.town, Marks { van, changes: @works.changed_stretches(), arrows })
 }
 

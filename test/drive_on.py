@@ -2,15 +2,16 @@
 """Changes streets in the middle of test drives in the built game, and keeps the route for itself.
 
 After each change, undo and `map` it checks where the van is drawn and is said to wait, and what's said
-of cutting the drive back. After each line of moves it checks the whole report. With FIRST and LAST it
-plays that range of towns.
+of cutting the drive back. After each line of moves it checks the whole report, and `traps`. With FIRST
+and LAST it plays that range of towns.
 """
 import random
 import sys
 from itertools import takewhile
 
 sys.dont_write_bytecode = True
-from play import Town, after, follow_directions, in_each_town, lane_name, launch, opposite, steer_at_random, waiting_line
+from play import Town, after, follow_directions, in_each_town, judge_traps, lane_name, launch, opposite
+from play import steer_at_random, waiting_line
 
 
 def cut_line(driven, kept):
@@ -31,6 +32,7 @@ def mend_while_driving(start, rng, ask):
         elif rng.random() < 0.7:
             route = steer_at_random(town, route, rng, ask)
 
+        judge_traps(town, route, ask("traps"))
         onward = after(route[-1], rng.choice("sr"))
         lane = rng.choice([rng.choice(route), onward, rng.choice(start.stretches)])
         change = f"{'close' if lane in town.lanes else 'open'} {lane_name(lane)}"

@@ -231,8 +231,9 @@ def judge_doors(town, printed):
         assert row == [number, street, passing(door), passing(opposite(door)), "NO" if number in town.waiting else "yes"]
 
 
-def judge_traps(town, printed):
-    assert Town(printed).arrows == town.trapped
+def judge_traps(town, route, printed):
+    assert (Town(printed).vans, Town(printed).arrows) == ([route[-1]], town.trapped - {route[-1]})
+    assert printed.endswith(waiting_line(route)) and ("waits" in printed) == (len(route) > 1)
     assert ("No traps" in printed) == (not town.trapped and town.reached != {town.depot})
 
     fates = {}
@@ -267,8 +268,8 @@ def judge(start, overview, ask):
     goals = finishes(start, town.open - start.open, int(re.search(r"close (\d+) \(", overview)[1]))
     judge_hint(start, town, goals, ask("hint"))
     judge_doors(town, ask("check"))
-    judge_traps(town, ask("traps"))
     judge_van(town, town.depot, ask("drive"))
+    judge_traps(town, [town.depot], ask("traps"))
     if town.waiting:
         assert re.findall(r"\d+", overview.split("Not served:")[1]) == town.waiting
     else:
