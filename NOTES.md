@@ -26,7 +26,7 @@
     allowance beats it.
 14. Nothing that I type makes a town's kept result worse.
 15. Opening a stretch never moves the van, or loses any of my test drive.
-16. When I'm told where the test drive waits, my next move starts from there.
+16. Wherever the van is drawn, or is said to wait, my next move starts from there.
 17. I'm told that a change or an undo has cut my test drive back if, and only if, it has.
 
 ## Other rules
@@ -53,7 +53,8 @@
   left, it says that the van is back at the depot. No later answer repeats it.
 - A test drive is *under way* once it has made a move, even if it has since come home. While one is,
   the answers to `map`, an accepted change and an undo draw the van where it waits, with no arrows,
-  and end by saying where that is. `traps` still draws the van at the depot.
+  and end by saying where that is. So does `traps`, which keeps its arrows, apart from one that's under
+  the van.
 - A *finish* is a perfect repair, within the allowance, with exactly the openings that the player has
   in place. Its closures needn't be the player's, and may be fewer than the allowance gives.
 - If there's a finish, a hint is a step toward one of those that take the fewest changes, even while

@@ -160,7 +160,7 @@ pub fn Game.overview(self, cut_at: Stretch? = none) -> List<Text> {
 
   (used, allowed) = (@works.used(), @works.puzzle.allowance)
   var lines: List<Text> = ["Town {@number}", ""]
-  lines += @draw(van: @trip.van(), arrows: [])
+  lines += @draw(arrows: [])
   lines += [map.key, ""]
   lines.push(
     "Allowance: open {allowed.openings} ({used.openings} used), "
@@ -173,11 +173,11 @@ pub fn Game.overview(self, cut_at: Stretch? = none) -> List<Text> {
   lines
 }
 
-fn Game.draw(self, van: Lane, arrows: [Lane]) -> List<Text> {
+fn Game.draw(self, arrows: [Lane]) -> List<Text> {
   // The van is drawn where `steer` goes on from.
   claim before map.draw(_, marks) { marks.van == @trip.van() }
 
-  map.draw(@works.town, Marks { van, changes: @works.changed_stretches(), arrows })
+  map.draw(@works.town, Marks { van: @trip.van(), changes: @works.changed_stretches(), arrows })
 }
 
 fn Game.check(self) -> List<Text> {
@@ -186,8 +186,12 @@ fn Game.check(self) -> List<Text> {
 }
 
 fn Game.traps(self) -> List<Text> {
+  claim tells_where_it_waits(result, @trip)
+
   survey = Survey(@works.town)
-  @draw(van: survey.town.depot, arrows: survey.trapped_lanes()) + report.traps(survey)
+  var lines = @draw(arrows: survey.trapped_lanes()) + report.traps(survey)
+  if @trip.is_under_way() { lines.push(report.waiting_place(@trip)) }
+  lines
 }
 
 // Whether the route, from this position on, makes the moves in order, and stops only at one that no
@@ -227,7 +231,7 @@ fn Game.steer(edit self, moves: [Move]) -> List<Text> {
     }
   }
 
-  @draw(van: @trip.van(), arrows: @trip.route) + report.progress(@trip) + problem
+  @draw(arrows: @trip.route) + report.progress(@trip) + problem
 }
 
 fn Game.hint(edit self) -> Text {

@@ -197,9 +197,13 @@ test "traps says where the van waits even if there are none" {
     .ends_with("\nNo traps: wherever the van can go, it can get home." + waits("D1, facing east"))
 }
 
-test "check, traps, the hints and the score neither mention the test drive nor move it" {
-  asked = each("check", "traps", "hint", "hint par", "score")
+test "check, the hints and the score don't mention the test drive" {
+  asked = each("check", "hint", "hint par", "score")
   expect answer("town 1; drive sr; {asked}") == answer("town 1; {asked}")
+}
+
+test "check, traps, the hints and the score don't move the test drive" {
+  asked = each("check", "traps", "hint", "hint par", "score")
   expect answer("town 1; drive sr; {asked}; map; r") == answer("town 1; drive srr")
 }
 
@@ -503,7 +507,7 @@ fn without_key(line: Str) -> Text {
 
 test "README.md shows town 1, and how to repair it" {
   var game = Game(1)
-  drawn = game.draw(van: game.works.town.depot, arrows: []).filter(line => not line.is_empty())
+  drawn = game.draw(arrows: []).filter(line => not line.is_empty())
   (_, some(rest)) = readme.cut_text("this is town 1:\n\n") else panic("README.md has no picture")
   expect rest.cut_text("\n\n").0.lines().map(line => without_key(line)) == drawn
 
