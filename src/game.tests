@@ -53,6 +53,20 @@ test "a test drive says when the van is lost, stuck or blocked" {
     == answer("drive r") + "\nIt stopped at move 2, since no open street goes straight here."
 }
 
+const stuck_advice = " Change the streets to drive on, or type drive to start again."
+
+test "a stuck van is told that a change can free it" {
+  expect answer("town 1; drive srrssrsrs")
+    .ends_with("\nThe van is stuck at D3, facing south." + stuck_advice)
+  expect answer("town 1; drive srrssrsrs; close C3 C4; s")
+    .contains("\nThe van is stuck at C3, facing south.{stuck_advice}\n")
+}
+
+test "help says that the van can drive on after a change" {
+  expect answer("help")
+    .contains("\ns r           drive on from where the van is, even after a change\n")
+}
+
 test "a test drive warns from its start if the van could never get back to the depot" {
   expect answer("close b1 b2; drive")
     .ends_with("The van is at B1, facing east. It can go straight.\nThere's no way home from here.")
