@@ -28,6 +28,7 @@ OUTCOMES = {
 }
 CARELESS = "A careless driver could still be trapped. Type traps to see where, or next."
 TRAPS_REMAIN = "Traps remain. A perfect repair needs other openings. Try some, or type next."
+STUCK = "Change the streets to drive on, or type drive to start again."
 LAST_TOWN = 2**63 - 1
 USUAL_TOWNS = [*range(1, 31), LAST_TOWN]
 RECORDED = dict(line.split(": ") for line in Path(__file__).with_name("towns.txt").read_text().splitlines())
@@ -175,7 +176,10 @@ def drive_round(town, printed):
 def judge_van(town, van, printed):
     options = " or ".join(move for move in ("straight", "right") if after(van, move[0]) in town.lanes)
     place = f"at {name_of(ahead(*van))}, facing {van[1]}."
-    assert (f"The van is {place} It can go {options}." if options else f"The van is stuck {place}") in printed
+    assert (f"The van is {place} It can go {options}." if options else f"The van is stuck {place} {STUCK}") in printed
+
+    # Starting again loses the drive, so no report offers just that.
+    assert printed.lower().count("start again") == printed.count(STUCK) == (options == "")
 
     gets_home = any(town.depot in town.reached_from(lane) for lane in town.next_lanes[van])
     assert ("There's no way home from here." in printed) == (options != "" and not gets_home)
