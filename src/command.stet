@@ -36,7 +36,7 @@ pub const help = """
   check         try each door from both headings
   traps         show where the van would become trapped
   drive s s r   test-drive from the depot, with s for straight and r for right
-  s r           drive on from where the van is
+  s r           drive on from where the van is, even after a change
   hint          reveal one step toward a perfect repair
   hint par      reveal one step toward a repair at par
   score         list your best result in each town

@@ -46,14 +46,14 @@ test "a door counts on a test drive only once the van is home" {
   expect answer("drive rrrr sr").contains("it has served door 1.")
 }
 
+const stuck_advice = " Change the streets to drive on, or type drive to start again."
+
 test "a test drive says when the van is lost, stuck or blocked" {
   expect answer("drive s").ends_with("It can go right.\nThere's no way home from here.")
-  expect answer("drive srs").ends_with("stuck at C3, facing south. Type drive to start again.")
+  expect answer("drive srs").ends_with("stuck at C3, facing south." + stuck_advice)
   expect answer("drive rsr")
     == answer("drive r") + "\nIt stopped at move 2, since no open street goes straight here."
 }
-
-const stuck_advice = " Change the streets to drive on, or type drive to start again."
 
 test "a stuck van is told that a change can free it" {
   expect answer("town 1; drive srrssrsrs")

@@ -170,7 +170,9 @@ pub fn progress(trip: TestDrive) -> List<Text> {
 
   moves = town.streets.moves(van)
   if moves.is_empty() {
-    lines.push("The van is stuck {place(van)}. Type drive to start again.")
+    lines.push(
+      "The van is stuck {place(van)}. Change the streets to drive on, or type drive to start again."
+    )
     return lines
   }
 
