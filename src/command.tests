@@ -16,6 +16,37 @@ test "each mistake is named" {
   expect parse([0xff]) fails :unknown
 }
 
+test "nothing may follow a stretch but one again, and one full stop that ends the last word" {
+  work = each("open", "close")
+  rest = each(
+    "again",
+    "again.",
+    ".",
+    "again D3-D4",
+    "D3 again D4",
+    "D3. D4",
+    "D3-D4 again again",
+    "D3-D4. again",
+    "D3-D4. again.",
+    "D3-D4 now",
+    "D3-D4 now.",
+    "D3-D4..",
+    "D3-D4 again..",
+    "D3-D4 .",
+    "D3-D4 again .",
+    "D3-D4again",
+    "D3-D4-again",
+    "D3-D4 again-",
+  )
+  expect parse("{work} {rest}") fails :bad_stretch
+}
+
+test "no other command takes again or a full stop" {
+  ending = each(".", " again")
+  expect parse(each("undo", "hint", "hint par", "drive s", "s r") + ending) fails :unknown
+  expect parse("town 3" + ending) fails :bad_town
+}
+
 test "no line makes the parser panic" (rest: List<u8>) {
   _ = parse(concat([each("", "open ", "open a1 b", "town "), rest])) catch _ { return }
 }

@@ -373,6 +373,15 @@ fn game_after(commands: Str) -> Game {
   game
 }
 
+test "a hint can be typed as it's printed" {
+  closed = "town 1; close C1 D1"
+  expect answer("{closed}; hint")
+    == "The surveyor's repair differs from yours. To follow it, open C1-D1 again."
+  expect answer("{closed}; open C1-D1 again.") == answer("{closed}; open C1 D1")
+  expect answer("{closed}; open C1-D1 again.; open D3-D4.") == answer("town 1; open D3 D4")
+  expect answer("{closed}; open C1-D1 again.; open D3-D4.; CLOSE D3 D4 AGAIN") == answer("town 1")
+}
+
 test "a hint keeps a closure that the nearest perfect repair has" {
   expect answer("town 1; close A2 B2; hint") == "The surveyor would open D3-D4."
 
