@@ -1,4 +1,6 @@
+import ./roadworks { Work }
 import ./sketch { stretch }
+import ./streets { Streets }
 
 test "a stretch can be named from either end, in either case, with or without a hyphen" {
   line = each("open B2 C2", "OPEN c2-b2", "  open\tb2 - C2 ")
@@ -14,6 +16,13 @@ test "each mistake is named" {
   ) fails :bad_town
   expect parse(each("", "fly", "undo twice")) fails :unknown
   expect parse([0xff]) fails :unknown
+}
+
+test "any change reads back from each way that a hint can end" {
+  (work, ending) = (each(Work.all), each("", ".", " again", " again."))
+  for part in Streets(26, 26).stretches() {
+    expect parse("{work.name} {part.name()}{ending}") == :change(Change { work, stretch: part })
+  }
 }
 
 test "nothing may follow a stretch but one again, and one full stop that ends the last word" {

@@ -354,14 +354,15 @@ test "a town with traps is never at par, however short its round" {
   expect printed.contains("The round is {length} stretches long") and printed.ends_with(careless)
 }
 
-// Follows one kind of hint for as long as it names a step, and returns all that it said.
+// Types one kind of hint as it's printed, from the verb on, for as long as it names a step. Returns
+// all that it said.
 fn Game.follow(edit self, kind: Command) -> List<Text> {
   var said = List<Text>()
   loop {
     said += @play(kind)
-    words = said[said.size - 1].trim_suffix(".").words().list()
+    words = said[said.size - 1].words().list()
     at = words.find_where(word => word is "open" | "close") else break
-    _ = @play(command.parse(words[at..at + 2].join(" ")))
+    _ = @play(command.parse(words[at..].join(" ")))
   }
 
   said

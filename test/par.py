@@ -106,7 +106,7 @@ def play(number):
 
     def follow(kind):
         for _ in range(2 * (openings + closures)):
-            if hint := re.search(r"(open|close) \w+-\w+", ask(kind)):
+            if hint := re.search(r"(open|close) \w+-\w+.*", ask(kind)):
                 judge(ask(hint[0]))
 
     judge(overview)

@@ -324,7 +324,7 @@ def follow_hints(start, town, openings, closures, ask):
     """At worst, each of the player's changes is put back, and then the whole allowance is spent."""
     changed = []
     for _ in range(len(town.open ^ start.open) + openings + closures):
-        if hint := re.search(r"(?:open|close) (\w+-\w+)", ask("hint")):
+        if hint := re.search(r"(?:open|close) (\w+-\w+).*", ask("hint")):
             assert hint[1] not in changed, f"the hints change {hint[1]} twice"
             changed.append(hint[1])
             town = judge(start, ask(hint[0]), ask)
