@@ -37,6 +37,8 @@
   test drive warns at once. `traps` then lists each move out of the depot's lane, or says that
   there's none, and doesn't mark that lane itself.
 - The depot's own stretch can't be closed. Any other stretch of the grid can be opened or closed.
+- `open` and `close` ignore one "again" after the stretch, one full stop that ends the last word, or
+  both, so a hint can be typed as it's printed. A full stop that stands alone is refused.
 - The allowance is two numbers, one for openings and one for closures. Only the net changes count
   against it. Hints, checks and test drives are free.
 - A town starts in one piece, with at least one trap, and with every door on an open stretch. No

@@ -70,9 +70,11 @@ pub fn parse(line: [u8]) -> Command {
   }
 }
 
-// Accepts "B2 C2", and "B2-C2", which is how stretches are printed.
+// Accepts "B2 C2", and "B2-C2", which is how stretches are printed. So that a hint can be typed as
+// it's printed, "again" may follow, and the last word may end with a full stop.
 fn parse_stretch(words: [Str]) -> Stretch {
-  spaced = words.join(" ").replace("-", " ")
+  if words.last() == "." { fail Mistake.bad_stretch }
+  spaced = words.join(" ").trim_suffix(".").trim_suffix(" again").replace("-", " ")
   junctions = spaced.words().map(name => Junction.parse(name))
   [some(from), some(to)] = junctions else fail Mistake.bad_stretch
   lane = Lane.between(from, to) else fail Mistake.bad_stretch
