@@ -174,7 +174,7 @@ spec fn Roadworks.has_settled(self, stretches: [Stretch]) -> Bool {
   }
 }
 
-// Whether no repair that takes the fewest changes closes one of the player's openings.
+// Whether no nearest perfect repair closes one of the player's openings.
 spec fn Roadworks.keeps_openings(self) -> Bool {
   every stretch: Stretch {
     if @is_mending_step(stretch) { @turn_of(stretch) != 2 }
@@ -202,6 +202,8 @@ proof fn last_opening_finishes(before: Roadworks, after: Roadworks, goal: Town, 
   }
 
   if was.has(stretch) { cost_of_opening(start, now, was, stretch) }
+
+  // So the step was a new opening, and it was the last that the allowance had room for.
   prove before.turn_of(stretch) == 3
   prove every other: Stretch {
     if now.has(other) and not start.has(other) { end.has(other) }
@@ -231,18 +233,15 @@ proof fn no_goal_is_new(before: Roadworks, after: Roadworks, goal: Town, stretch
     }
   } by {
     step_gets_nearer(before.town, after.town, goal, stretch)
-    if differs(before.town, other, stretch) {
-      step_gets_nearer(before.town, after.town, other, stretch)
-    } else {
+
+    // Any repair that didn't call for the step is now further off than the goal.
+    if not differs(before.town, other, stretch) {
       step_gets_nearer(after.town, before.town, other, stretch)
     }
 
     prove if has_finish(before.puzzle, before.town) {
       is_finish(after.puzzle, after.town, goal) and is_finish(before.puzzle, before.town, other)
     }
-
-    prove distance(after.town, other) <= distance(after.town, goal)
-    prove distance(before.town, goal) <= distance(before.town, other)
   }
 }
 
@@ -288,7 +287,6 @@ pub fn Roadworks.follow_hints(edit self, par: Par) -> List<Stretch> {
   spec var far = distance(@town, par.some_repair())
   var changed = List<Stretch>()
   while @next_step(par) is some(step) {
-    invariant left >= 0 and far >= 0
     invariant if left == most { @can_mend_in(far) } else { @can_finish_in(left) }
     invariant if @puzzle.takes_every_opening() {
       changed.all_distinct(stretch => stretch) and @has_settled(changed)
