@@ -557,3 +557,43 @@ test "restart takes back every change, and leaves nothing to undo" {
   expect answer("{meddled}; restart; undo") == "There's nothing to undo."
   expect answer("{meddled}; restart; s") == answer("town 1; drive s")
 }
+
+test "putting a stretch back is a change of its own, and undoing both keeps the result" {
+  put_back = "town 1; open D3 D4; close D3 D4"
+  expect answer("{put_back}; undo") == answer("town 1; open D3 D4")
+  expect answer("{put_back}; undo; undo") == answer("town 1")
+  expect answer("{put_back}; undo; undo; undo") == "There's nothing to undo."
+  expect answer("{put_back}; undo; undo; undo; score")
+    == "Town 1: 1 star, round 16, par 16.\nTotal: 1 star."
+}
+
+test "a spent allowance is the last reason to be given for a refusal" {
+  spent = "town 1; close A2 B2"
+  expect answer("{spent}; close C2 C3") == "C2-C3 has to stay open, since the van parks there."
+  expect answer("{spent}; close A3 B3") == "A3-B3 is already closed."
+  expect answer("{spent}; close D1 E1") == "D1-E1 is outside the town."
+  expect answer("{spent}; close B2 C2") == "You have no closures left. Put one back, or undo."
+}
+
+test "check and traps explain a closure that cuts off every door" {
+  expect answer("town 1; close B4 C4; check").lines()[..4] == [
+    "Door  Street  With the door on the right  With it on the left       Served",
+    "1     B1-C1   east: no way there          west: cut off both ways   NO",
+    "2     D2-D3   south: cut off both ways    north: cut off both ways  NO",
+    "3     B3-B4   north: no way there         south: cut off both ways  NO",
+  ]
+  expect answer("town 1; close B4 C4; traps").ends_with(
+    "The van is lost if it:"
+      + "\n  goes straight at C3, coming from C2: it can get stuck at C4, facing south"
+  )
+}
+
+test "traps forgets a drive that has been cut back to the depot" {
+  cut = "town 1; drive srrssrs; close C3 C4"
+  printed = answer("{cut}; traps")
+  (drawing, _) = printed.cut_text("\n\n")
+  expect drawing.contains("▼       │\n 3")
+    and not drawing.bytes.any(c => c is '^' | '>' | 'v' | '<')
+  expect printed.ends_with("\nThe van is stuck at C3 as soon as it leaves the depot.")
+  expect answer("{cut}; undo; traps") == answer("town 1; traps")
+}
