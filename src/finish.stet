@@ -2,19 +2,19 @@
 part proofs/finish
 
 import ./grid { Lane, Stretch }
-import ./puzzle { Puzzle, cost, cost_of_opening, counts_no_more, is_within, list_only_in, only_in }
+import ./puzzle {
+  Puzzle, cost, cost_of_opening, counts_no_more, is_perfect_repair, is_within, list_only_in,
+  only_in,
+}
 import ./streets { more_streets_connect }
 import ./survey { Survey }
 import ./town { Town, differs }
 
 // Whether the goal is a perfect repair, within the allowance, that has just this town's openings.
 pub spec fn is_finish(puzzle: Puzzle, town: Town, goal: Town) -> Bool {
-  goal.works()
-    and goal.is_trap_free()
-    and is_within(puzzle.allowance, puzzle.town, goal)
-    and every stretch: Stretch {
-      puzzle.town.streets.open.has(stretch) or not differs(town, goal, stretch)
-    }
+  is_perfect_repair(puzzle, goal) and every stretch: Stretch {
+    puzzle.town.streets.open.has(stretch) or not differs(town, goal, stretch)
+  }
 }
 
 pub spec fn has_finish(puzzle: Puzzle, town: Town) -> Bool {

@@ -235,9 +235,9 @@ fn Game.steer(edit self, moves: [Move]) -> List<Text> {
 }
 
 fn Game.hint(edit self) -> Text {
-  claim result.starts_with("There's nothing left") == @works.is_perfect()
+  claim result.starts_with("There's nothing left") == @works.town.is_perfect()
   claim result.starts_with("Your openings will do")
-    == (has_finish(@works.puzzle, @works.town) and not @works.is_perfect())
+    == (has_finish(@works.puzzle, @works.town) and not @works.town.is_perfect())
 
   step = @works.next_step(@par) else return "There's nothing left to mend."
   @score.note_hint(@number)
@@ -269,7 +269,7 @@ fn Game.change(edit self, change: Change) -> List<Text> {
 }
 
 spec fn Game.stars(self) -> Int {
-  if @par.is_met_by(@works.town) { 3 } else if @works.is_perfect() { 2 } else { 1 }
+  if @par.is_met_by(@works.town) { 3 } else if @works.town.is_perfect() { 2 } else { 1 }
 }
 
 // Whether the kept result is at least as good as the town as it stands.

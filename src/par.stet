@@ -5,14 +5,10 @@ import ./finish {
   distance, finishes, has_same_streets, is_finish, is_listed, more_streets_work, nearest_of,
 }
 import ./grid { Stretch }
-import ./puzzle { Puzzle, cost_of_opening, is_within, list_only_in, only_in }
+import ./puzzle { Puzzle, cost_of_opening, is_perfect_repair, is_within, list_only_in, only_in }
 import ./round { round_length }
 import ./survey { Survey }
 import ./town { Town, more_streets_keep_rounds }
-
-pub spec fn is_perfect_repair(puzzle: Puzzle, town: Town) -> Bool {
-  town.works() and town.is_trap_free() and is_within(puzzle.allowance, puzzle.town, town)
-}
 
 pub spec fn is_nearest_perfect(puzzle: Puzzle, town: Town, goal: Town) -> Bool {
   is_perfect_repair(puzzle, goal) and every other: Town {
@@ -102,7 +98,7 @@ pub fn Par.nearest_perfect(self, town: Town) -> List<Town> {
 }
 
 fn Leaders.try_repair(edit self, puzzle: Puzzle, repair: Town) {
-  proved require @are_real(puzzle) and is_working(puzzle, repair) and repair.is_trap_free()
+  proved require @are_real(puzzle) and is_perfect_repair(puzzle, repair)
   claim @are_real(puzzle) and @match_all_of(old self) and @match_streets(repair)
 
   length = round_length(repair)
@@ -131,7 +127,7 @@ fn perfect_repairs(puzzle: Puzzle) -> List<Town> {
 fn working_openings(puzzle: Puzzle) -> List<Town> {
   claim every opened in result { is_working_unclosed(puzzle, opened) }
   claim every goal: Town {
-    if is_working(puzzle, goal) and goal.is_trap_free() {
+    if is_perfect_repair(puzzle, goal) {
       any opened in result { is_finish(puzzle, opened, goal) }
     }
   }

@@ -5,8 +5,7 @@ import ./towns
 // Adds the perfect repairs that change any of these stretches, skipping nothing that's allowed.
 fn try_everything(puzzle: Puzzle, town: Town, stretches: [Stretch], edit found: List<Town>) {
   if not puzzle.allowance.covers(cost(puzzle.town, town)) { return }
-  survey = Survey(town)
-  if survey.serves_every_door() and survey.is_trap_free() { found.push(town) }
+  if Survey(town).is_perfect() { found.push(town) }
   for index, part in stretches {
     try_everything(puzzle, town.changed([part]), stretches[..index], edit found)
   }

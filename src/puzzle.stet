@@ -17,7 +17,7 @@ pub type Puzzle {
   claim not @town.works()
   // Directions call at one door on each lane, so a second one there would be left out.
   claim every index, door in @town.doors { @town.door_number(door) == index + 1 }
-  claim @repaired.works() and @repaired.is_trap_free()
+  claim @repaired.is_perfect()
   claim is_within(@allowance, @town, @repaired)
 
 // How many stretches are in the first set and not in the second.
@@ -34,6 +34,10 @@ pub spec fn is_within(allowance: Allowance, start: Town, changed: Town) -> Bool 
     and after.open.has(start.depot.stretch())
     and (after.columns, after.rows) == (before.columns, before.rows)
     and (changed.depot, changed.doors) == (start.depot, start.doors)
+}
+
+pub spec fn is_perfect_repair(puzzle: Puzzle, town: Town) -> Bool {
+  town.is_perfect() and is_within(puzzle.allowance, puzzle.town, town)
 }
 
 // Whether no opening can be spared in making the town work. Numbered towns are made that way.
@@ -77,8 +81,6 @@ pub fn Puzzle.checked(town: Town, allowance: Allowance, changes: [Stretch]) -> P
   parking = town.depot.stretch()
   if not (town.streets.is_open(parking) and repaired.streets.is_open(parking)) { return none }
   if Survey(town).serves_every_door() { return none }
-
-  survey = Survey(repaired)
-  if not (survey.serves_every_door() and survey.is_trap_free()) { return none }
+  if not Survey(repaired).is_perfect() { return none }
   Puzzle { town, allowance, repaired }
 }

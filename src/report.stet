@@ -24,8 +24,7 @@ pub fn verdict(par: Par, survey: Survey) -> List<Text> {
     result.size >= 2 and result[1..result.size - 1] == describe_route(survey.town, round)
   }
 
-  claim result[result.size - 1].starts_with("A perfect repair")
-    == (survey.town.works() and survey.town.is_trap_free())
+  claim result[result.size - 1].starts_with("A perfect repair") == survey.town.is_perfect()
 
   claim if survey.town.works() { result[result.size - 1] == outlook(par, survey) }
 

@@ -6,9 +6,10 @@ import ./finish {
   same_streets_are_perfect,
 }
 import ./grid { Stretch }
-import ./par { Par, is_nearest_perfect, is_perfect_repair }
+import ./par { Par, is_nearest_perfect }
 import ./puzzle {
-  Allowance, Puzzle, cost, cost_of_opening, counts_no_more, is_within, list_only_in, only_in,
+  Allowance, Puzzle, cost, cost_of_opening, counts_no_more, is_perfect_repair, is_within,
+  list_only_in, only_in,
 }
 import ./town { Town, differs, more_streets_keep_rounds }
 
@@ -112,8 +113,6 @@ pub fn Roadworks.changed_stretches(self) -> List<Stretch> {
   differences(@town, @puzzle.town)
 }
 
-pub spec fn Roadworks.is_perfect(self) -> Bool { @town.works() and @town.is_trap_free() }
-
 // Whether some nearest finish has this stretch the other way.
 pub spec fn Roadworks.is_finishing_step(self, stretch: Stretch) -> Bool {
   any goal: Town {
@@ -140,7 +139,7 @@ pub spec fn Roadworks.is_hinted_before(self, a: Stretch, b: Stretch) -> Bool {
 // The next step toward a nearest finish or, if there's no finish, toward a nearest perfect repair.
 pub fn Roadworks.next_step(self, par: Par) -> Step? {
   proved require identical(par.puzzle, @puzzle)
-  claim (result is none) == @is_perfect()
+  claim (result is none) == @town.is_perfect()
   claim if result is some(step) {
     @objection(step.change) is none and (step.aim is :finish) == has_finish(@puzzle, @town)
   }
@@ -213,14 +212,12 @@ pub fn Roadworks.step_to_par(self, par: Par) -> Change? {
 // first, to free the allowance, and openings come before closures. Ties go by reading order.
 fn Roadworks.change_toward(self, goals: [Town]) -> Change? {
   proved require goals.size > 0
-  proved require every goal in goals {
-    goal.works() and goal.is_trap_free() and is_within(@puzzle.allowance, @puzzle.town, goal)
-  }
+  proved require every goal in goals { is_perfect_repair(@puzzle, goal) }
 
   claim if result is some(change) {
     @objection(change) is none and @is_first_step(goals, change.stretch)
   } else {
-    @is_perfect() and has_same_streets(goals[0], @town)
+    @town.is_perfect() and has_same_streets(goals[0], @town)
   }
 
   now = @town.streets

@@ -81,6 +81,12 @@ pub fn Survey.is_trap_free(self) -> Bool {
   trapped.is_empty()
 }
 
+pub fn Survey.is_perfect(self) -> Bool {
+  claim result == @town.is_perfect()
+
+  @serves_every_door() and @is_trap_free()
+}
+
 // The ways into the trapped lanes, nearest to the depot first.
 pub fn Survey.traps(self) -> List<Trap> {
   claim every trap in result {

@@ -33,6 +33,9 @@ pub spec fn Town.is_trap_free(self) -> Bool {
   every lane: Lane { not @traps_van_in(lane) }
 }
 
+// A town is perfect when every door is served, and the van can't be trapped.
+pub spec fn Town.is_perfect(self) -> Bool { @works() and @is_trap_free() }
+
 // Whether a van at the far end of this lane can drive home. That always takes a move, since at the
 // end of the depot's own lane it has already left the depot behind.
 pub spec fn Town.has_way_home(self, lane: Lane) -> Bool {

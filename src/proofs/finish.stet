@@ -76,10 +76,10 @@ proof fn closures_serve_no_door(puzzle: Puzzle, town: Town, closable: [Stretch])
 }
 
 pub proof fn same_streets_are_perfect(repaired: Town, town: Town) {
-  require repaired.works() and repaired.is_trap_free()
+  require repaired.is_perfect()
   require town.depot == repaired.depot and town.doors == repaired.doors
   require every stretch: Stretch { not differs(town, repaired, stretch) }
-  claim town.works() and town.is_trap_free()
+  claim town.is_perfect()
 
   // Each town has the other's routes, both out from the depot and back to it.
   prove every lane: Lane {

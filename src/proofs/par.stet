@@ -1,12 +1,8 @@
 // Why the search misses no perfect repair, and finds all those at par.
 part of par
 
-spec fn is_working(puzzle: Puzzle, town: Town) -> Bool {
-  town.works() and is_within(puzzle.allowance, puzzle.town, town)
-}
-
 spec fn is_working_unclosed(puzzle: Puzzle, town: Town) -> Bool {
-  is_working(puzzle, town) and puzzle.town.is_part_of(town)
+  town.works() and is_within(puzzle.allowance, puzzle.town, town) and puzzle.town.is_part_of(town)
 }
 
 spec fn lists_finishes(found: [Town], puzzle: Puzzle, opened: Town) -> Bool {

@@ -59,7 +59,7 @@ proof fn first_step_finishes(works: Roadworks, nearest: [Town], stretch: Stretch
   }
 
   require works.is_first_step(nearest, stretch)
-  claim not works.is_perfect() and works.puzzle.town.streets.open.has(stretch)
+  claim not works.town.is_perfect() and works.puzzle.town.streets.open.has(stretch)
   claim works.is_finishing_step(stretch)
   claim every other: Stretch {
     if works.is_finishing_step(other) { not works.is_hinted_before(other, stretch) }
@@ -275,7 +275,7 @@ proof fn hint_settles(before: Roadworks, after: Roadworks, changed: [Stretch], s
 pub fn Roadworks.follow_hints(edit self, par: Par) -> List<Stretch> {
   proved require identical(par.puzzle, @puzzle)
   claim terminates
-  claim succeeds and @town.works() and @town.is_trap_free()
+  claim succeeds and @town.is_perfect()
   claim identical(@puzzle, old @puzzle)
 
   // No hint takes back an earlier one.
