@@ -1,14 +1,14 @@
 // Finds the ways to make a repair perfect without touching the player's openings.
 part proofs/finish
 
-import ./grid { Lane, Stretch }
+import ./grid { Stretch }
+import ./nearness { distance, is_listed, nearest_of }
 import ./puzzle {
   Puzzle, cost, cost_of_opening, counts_no_more, is_perfect_repair, is_within, list_only_in,
   only_in,
 }
-import ./streets { more_streets_connect }
 import ./survey { Survey }
-import ./town { Town, differs }
+import ./town { Town, differs, has_same_streets, more_streets_work, same_streets_are_perfect }
 
 // Whether the goal is a perfect repair, within the allowance, that has just this town's openings.
 pub spec fn is_finish(puzzle: Puzzle, town: Town, goal: Town) -> Bool {
@@ -21,29 +21,9 @@ pub spec fn has_finish(puzzle: Puzzle, town: Town) -> Bool {
   any goal: Town { is_finish(puzzle, town, goal) }
 }
 
-// How many changes it takes to turn one town into the other.
-pub spec fn distance(a: Town, b: Town) -> Int {
-  only_in(a.streets.open, b.streets.open) + only_in(b.streets.open, a.streets.open)
-}
-
 pub spec fn is_nearest_finish(puzzle: Puzzle, town: Town, goal: Town) -> Bool {
   is_finish(puzzle, town, goal) and every other: Town {
     if is_finish(puzzle, town, other) { distance(town, goal) <= distance(town, other) }
-  }
-}
-
-pub spec fn has_same_streets(a: Town, b: Town) -> Bool {
-  every stretch: Stretch { not differs(a, b, stretch) }
-}
-
-pub spec fn is_listed(goal: Town, towns: [Town]) -> Bool {
-  any town in towns { has_same_streets(town, goal) }
-}
-
-// Whether the goal takes no more changes from the town than any of these others.
-pub spec fn is_as_near(town: Town, goal: Town, others: [Town]) -> Bool {
-  every other: Town {
-    if is_listed(other, others) { distance(town, goal) <= distance(town, other) }
   }
 }
 
@@ -58,39 +38,6 @@ pub fn nearest_finishes(puzzle: Puzzle, town: Town) -> List<Town> {
   claim result.is_empty() == not has_finish(puzzle, town)
 
   nearest_of(town, finishes(puzzle, town))
-}
-
-// Of all these goals, those that take the fewest changes from the town.
-pub fn nearest_of(town: Town, all: [Town]) -> List<Town> {
-  claim result.is_empty() == all.is_empty()
-  claim every goal in result {
-    is_as_near(town, goal, all) and any found in all { identical(found, goal) }
-  }
-
-  claim every goal: Town {
-    if is_listed(goal, all)
-        and (every found in all { distance(town, goal) <= distance(town, found) }) {
-      is_listed(goal, result)
-    }
-  }
-
-  prove every found in all {
-    every goal: Town {
-      if has_same_streets(found, goal) { distance(town, found) == distance(town, goal) }
-    }
-  } by {
-    same_streets_are_as_far(town, found, goal)
-  }
-
-  fewest = all.map(goal => change_count(town, goal)).min() else return []
-  all.filter(goal => change_count(town, goal) == fewest)
-}
-
-fn change_count(town: Town, goal: Town) -> Int {
-  claim result == distance(town, goal)
-
-  needed = cost(town, goal)
-  needed.openings + needed.closures
 }
 
 // A finish with a needless closure counts too, since the player may have made that closure already.

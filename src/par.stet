@@ -1,14 +1,13 @@
 // Finds every perfect repair of a puzzle, its par, and the repairs that meet that.
 part proofs/par
 
-import ./finish {
-  distance, finishes, has_same_streets, is_finish, is_listed, more_streets_work, nearest_of,
-}
+import ./finish { finishes, is_finish }
 import ./grid { Stretch }
+import ./nearness { distance, is_listed, nearest_of }
 import ./puzzle { Puzzle, cost_of_opening, is_perfect_repair, is_within, list_only_in, only_in }
 import ./round { round_length }
 import ./survey { Survey }
-import ./town { Town, more_streets_keep_rounds }
+import ./town { Town, has_same_streets, more_streets_keep_rounds, more_streets_work }
 
 pub spec fn is_nearest_perfect(puzzle: Puzzle, town: Town, goal: Town) -> Bool {
   is_perfect_repair(puzzle, goal) and every other: Town {

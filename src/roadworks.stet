@@ -1,17 +1,17 @@
 // The player's changes to a puzzle's town.
 part proofs/roadworks, proofs/par_hints
 
-import ./finish {
-  distance, has_finish, has_same_streets, is_finish, is_nearest_finish, nearest_finishes,
-  same_streets_are_perfect,
-}
+import ./finish { has_finish, is_finish, is_nearest_finish, nearest_finishes }
 import ./grid { Stretch }
+import ./nearness { distance, is_listed, step_gets_nearer }
 import ./par { Par, is_nearest_perfect }
 import ./puzzle {
   Allowance, Puzzle, cost, cost_of_opening, counts_no_more, is_perfect_repair, is_within,
   list_only_in, only_in,
 }
-import ./town { Town, differs, more_streets_keep_rounds }
+import ./town {
+  Town, differences, differs, has_same_streets, more_streets_keep_rounds, same_streets_are_perfect,
+}
 
 pub type Roadworks { pub readonly puzzle: Puzzle, pub readonly town: Town, history: List<Town> }
   claim is_within(@puzzle.allowance, @puzzle.town, @town)
@@ -238,11 +238,4 @@ fn Roadworks.rank(self, stretch: Stretch) -> (Bool, Bool, Int, Int, Int) {
   is_open = @town.streets.is_open(stretch)
   is_untouched = is_open == @puzzle.town.streets.is_open(stretch)
   (is_untouched, is_open, stretch.first.row, stretch.first.column, stretch.second.row)
-}
-
-fn differences(a: Town, b: Town) -> List<Stretch> {
-  proved require (a.streets.columns, a.streets.rows) == (b.streets.columns, b.streets.rows)
-  claim every stretch: Stretch { result.has(stretch) == differs(a, b, stretch) }
-
-  a.streets.stretches().filter(stretch => a.streets.is_open(stretch) != b.streets.is_open(stretch))
 }

@@ -1,6 +1,6 @@
-// A town, and what it means for its doors to be served.
+// A town, what it means for its doors to be served, and how that depends on its streets.
 import ./grid { Lane, Stretch }
-import ./streets { Journey, Streets, route_connects }
+import ./streets { Journey, Streets, more_streets_connect, route_connects }
 
 // The depot and each door are given by the one lane that has them on the van's right.
 pub data Town { streets: Streets, depot: Lane, doors: List<Lane> }
@@ -54,6 +54,10 @@ pub spec fn differs(a: Town, b: Town, stretch: Stretch) -> Bool {
   a.streets.open.has(stretch) != b.streets.open.has(stretch)
 }
 
+pub spec fn has_same_streets(a: Town, b: Town) -> Bool {
+  every stretch: Stretch { not differs(a, b, stretch) }
+}
+
 // Whether the other town is this one, with nothing closed and perhaps more opened.
 pub spec fn Town.is_part_of(self, other: Town) -> Bool {
   @depot == other.depot
@@ -85,6 +89,14 @@ pub fn Town.closed_stretches(self) -> List<Stretch> {
   @streets.stretches().filter(stretch => not @streets.is_open(stretch))
 }
 
+// The stretches that are open in just one of these towns.
+pub fn differences(a: Town, b: Town) -> List<Stretch> {
+  proved require (a.streets.columns, a.streets.rows) == (b.streets.columns, b.streets.rows)
+  claim every stretch: Stretch { result.has(stretch) == differs(a, b, stretch) }
+
+  a.streets.stretches().filter(stretch => a.streets.is_open(stretch) != b.streets.is_open(stretch))
+}
+
 // The number of the door on this lane's right, if there's one. Doors are numbered from 1.
 pub fn Town.door_number(self, lane: Lane) -> Int? {
   claim (result is not none) == @doors.has(lane)
@@ -105,6 +117,18 @@ pub proof fn loop_serves(town: Town, journey: Journey, door: Lane) {
   }
 }
 
+// No opening cuts off a door.
+pub proof fn more_streets_work(fewer: Town, more: Town) {
+  require fewer.works() and more.depot == fewer.depot and more.doors == fewer.doors
+  require every stretch in fewer.streets.open { more.streets.open.has(stretch) }
+  claim more.works()
+
+  prove every door in more.doors { more.serves(door) } by {
+    more_streets_connect(fewer.streets, more.streets, more.depot, door)
+    more_streets_connect(fewer.streets, more.streets, door, more.depot)
+  }
+}
+
 // No closure makes the shortest round shorter.
 pub proof fn more_streets_keep_rounds(fewer: Town, more: Town, length: Int) {
   require fewer.is_part_of(more)
@@ -112,5 +136,23 @@ pub proof fn more_streets_keep_rounds(fewer: Town, more: Town, length: Int) {
 
   prove every journey: Journey {
     if fewer.is_round(journey.lanes) { more.is_round(journey.lanes) }
+  }
+}
+
+pub proof fn same_streets_are_perfect(repaired: Town, town: Town) {
+  require repaired.is_perfect()
+  require town.depot == repaired.depot and town.doors == repaired.doors
+  require has_same_streets(town, repaired)
+  claim town.is_perfect()
+
+  // Each town has the other's routes, both out from the depot and back to it.
+  prove every lane: Lane {
+    town.streets.connects(town.depot, lane) == repaired.streets.connects(town.depot, lane)
+      and town.streets.connects(lane, town.depot) == repaired.streets.connects(lane, town.depot)
+  } by {
+    more_streets_connect(town.streets, repaired.streets, town.depot, lane)
+    more_streets_connect(repaired.streets, town.streets, town.depot, lane)
+    more_streets_connect(town.streets, repaired.streets, lane, town.depot)
+    more_streets_connect(repaired.streets, town.streets, lane, town.depot)
   }
 }

@@ -39,30 +39,6 @@ spec fn has_all_finishes(found: [Town], puzzle: Puzzle, town: Town, closable: [S
   }
 }
 
-proof fn same_streets_are_as_far(town: Town, a: Town, b: Town) {
-  require has_same_streets(a, b)
-  claim distance(town, a) == distance(town, b)
-
-  (now, first, second) = (town.streets.open, a.streets.open, b.streets.open)
-
-  // Neither town takes more closures than the other, or more openings.
-  counts_no_more(now, first, now, second)
-  counts_no_more(now, second, now, first)
-  counts_no_more(first, now, second, now)
-  counts_no_more(second, now, first, now)
-}
-
-pub proof fn more_streets_work(fewer: Town, more: Town) {
-  require fewer.works() and more.depot == fewer.depot and more.doors == fewer.doors
-  require every stretch in fewer.streets.open { more.streets.open.has(stretch) }
-  claim more.works()
-
-  prove every door in more.doors { more.serves(door) } by {
-    more_streets_connect(fewer.streets, more.streets, more.depot, door)
-    more_streets_connect(fewer.streets, more.streets, door, more.depot)
-  }
-}
-
 proof fn closures_serve_no_door(puzzle: Puzzle, town: Town, closable: [Stretch]) {
   require is_within(puzzle.allowance, puzzle.town, town), can_close(puzzle, town, closable)
   require not town.works()
@@ -72,24 +48,6 @@ proof fn closures_serve_no_door(puzzle: Puzzle, town: Town, closable: [Stretch])
     if is_finish(puzzle, town, goal) and differs_only_in(town, goal, closable) { town.works() }
   } by {
     more_streets_work(goal, town)
-  }
-}
-
-pub proof fn same_streets_are_perfect(repaired: Town, town: Town) {
-  require repaired.is_perfect()
-  require town.depot == repaired.depot and town.doors == repaired.doors
-  require every stretch: Stretch { not differs(town, repaired, stretch) }
-  claim town.is_perfect()
-
-  // Each town has the other's routes, both out from the depot and back to it.
-  prove every lane: Lane {
-    town.streets.connects(town.depot, lane) == repaired.streets.connects(town.depot, lane)
-      and town.streets.connects(lane, town.depot) == repaired.streets.connects(lane, town.depot)
-  } by {
-    more_streets_connect(town.streets, repaired.streets, town.depot, lane)
-    more_streets_connect(repaired.streets, town.streets, town.depot, lane)
-    more_streets_connect(town.streets, repaired.streets, lane, town.depot)
-    more_streets_connect(repaired.streets, town.streets, lane, town.depot)
   }
 }
 

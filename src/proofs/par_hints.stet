@@ -6,7 +6,7 @@ proof fn steps_to_par_are_listed(works: Roadworks, par: Par, nearest: [Town]) {
   require identical(par.puzzle, works.puzzle)
   require nearest.size > 0 and every goal in nearest { par.is_nearest_repair(works.town, goal) }
   require every goal: Town {
-    if par.is_nearest_repair(works.town, goal) { finish.is_listed(goal, nearest) }
+    if par.is_nearest_repair(works.town, goal) { is_listed(goal, nearest) }
   }
 
   claim every stretch: Stretch {

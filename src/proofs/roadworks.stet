@@ -55,7 +55,7 @@ proof fn first_step_is_accepted(works: Roadworks, goals: [Town], change: Change)
 proof fn first_step_finishes(works: Roadworks, nearest: [Town], stretch: Stretch) {
   require every goal in nearest { is_nearest_finish(works.puzzle, works.town, goal) }
   require every goal: Town {
-    if is_nearest_finish(works.puzzle, works.town, goal) { finish.is_listed(goal, nearest) }
+    if is_nearest_finish(works.puzzle, works.town, goal) { is_listed(goal, nearest) }
   }
 
   require works.is_first_step(nearest, stretch)
@@ -100,18 +100,6 @@ proof fn finish_is_near(works: Roadworks) {
   } by {
     counts_no_more(now, goal.streets.open, start, goal.streets.open)
     counts_no_more(goal.streets.open, now, start, now)
-  }
-}
-
-proof fn step_gets_nearer(before: Town, after: Town, goal: Town, stretch: Stretch) {
-  require every other: Stretch { differs(before, after, other) == (other == stretch) }
-  require differs(before, goal, stretch)
-  claim distance(after, goal) == distance(before, goal) - 1
-
-  if after.streets.open.has(stretch) {
-    cost_of_opening(goal.streets.open, before.streets.open, after.streets.open, stretch)
-  } else {
-    cost_of_opening(goal.streets.open, after.streets.open, before.streets.open, stretch)
   }
 }
 
