@@ -4,7 +4,7 @@ import ./drive { TestDrive }
 import ./finish { has_finish }
 import ./grid { Lane, Move, Stretch, is_move }
 import ./map { Marks }
-import ./par { Par }
+import ./repairs { Repairs }
 import ./puzzle { Puzzle }
 import ./report
 import ./roadworks { Change, Refusal, Roadworks }
@@ -23,17 +23,29 @@ pub const welcome = """
   serve every door. For a perfect repair, also leave it nowhere to get trapped.
   """
 
-pub type Game { number: TownNumber, par: Par, works: Roadworks, trip: TestDrive, score: Scorecard }
+pub type Game {
+  number: TownNumber,
+  repairs: Repairs,
+  works: Roadworks,
+  trip: TestDrive,
+  score: Scorecard,
+}
   // A test drive is always on the streets as they now stand.
   claim identical(@trip.town, @works.town)
-  claim identical(@par.puzzle, @works.puzzle)
+  claim identical(@repairs.puzzle, @works.puzzle)
 
 pub fn Game.new(number: TownNumber) -> Game {
   Game.of_puzzle(number, towns.generate(number), Scorecard())
 }
 
 fn Game.of_puzzle(number: TownNumber, puzzle: Puzzle, take score: Scorecard) -> Game {
-  Game { number, par: Par(puzzle), works: Roadworks(puzzle), trip: TestDrive(puzzle.town), score }
+  Game {
+    number,
+    repairs: Repairs(puzzle),
+    works: Roadworks(puzzle),
+    trip: TestDrive(puzzle.town),
+    score,
+  }
 }
 
 pub fn Game.play(edit self, order: Command) -> List<Text> {
@@ -166,8 +178,8 @@ pub fn Game.overview(self, cut_at: Stretch? = none) -> List<Text> {
     "Allowance: open {allowed.openings} ({used.openings} used), "
       + "close {allowed.closures} ({used.closures} used)."
   )
-  lines.push("Par: {@par.length} stretches.")
-  lines += report.verdict(@par, Survey(@works.town))
+  lines.push("Par: {@repairs.par} stretches.")
+  lines += report.verdict(@repairs, Survey(@works.town))
   if cut_at is some(closed) { lines.push(report.cut_back(@trip, closed)) }
   if @trip.is_under_way() { lines.push(report.waiting_place(@trip)) }
   lines
@@ -182,7 +194,7 @@ fn Game.draw(self, arrows: [Lane]) -> List<Text> {
 
 fn Game.check(self) -> List<Text> {
   survey = Survey(@works.town)
-  [report.door_table(survey)] + report.verdict(@par, survey)
+  [report.door_table(survey)] + report.verdict(@repairs, survey)
 }
 
 fn Game.traps(self) -> List<Text> {
@@ -239,7 +251,7 @@ fn Game.hint(edit self) -> Text {
   claim result.starts_with("Your openings will do")
     == (has_finish(@works.puzzle, @works.town) and not @works.town.is_perfect())
 
-  step = @works.next_step(@par) else return "There's nothing left to mend."
+  step = @works.next_step(@repairs) else return "There's nothing left to mend."
   @score.note_hint(@number)
   advice = "{step.change.work.name} {step.change.stretch.name()}"
   puts_back = @works.changed_stretches().has(step.change.stretch)
@@ -253,9 +265,9 @@ fn Game.hint(edit self) -> Text {
 }
 
 fn Game.par_hint(edit self) -> Text {
-  claim (result == "You're at par already.") == @par.is_met_by(@works.town)
+  claim (result == "You're at par already.") == @repairs.is_at_par(@works.town)
 
-  change = @works.step_to_par(@par) else return "You're at par already."
+  change = @works.step_to_par(@repairs) else return "You're at par already."
   @score.note_hint(@number)
   again = if @works.changed_stretches().has(change.stretch) { " again" } else { "" }
   "For par, {change.work.name} {change.stretch.name()}{again}."
@@ -269,7 +281,7 @@ fn Game.change(edit self, change: Change) -> List<Text> {
 }
 
 spec fn Game.stars(self) -> Int {
-  if @par.is_met_by(@works.town) { 3 } else if @works.town.is_perfect() { 2 } else { 1 }
+  if @repairs.is_at_par(@works.town) { 3 } else if @works.town.is_perfect() { 2 } else { 1 }
 }
 
 // Whether the kept result is at least as good as the town as it stands.
@@ -295,8 +307,8 @@ fn Game.record_result(edit self) {
   if not survey.serves_every_door() { return }
 
   round = round_length(@works.town)
-  stars = if not survey.is_trap_free() { 1 } else if round > @par.length { 2 } else { 3 }
-  @score.record(@number, stars, round, @par.length)
+  stars = if not survey.is_trap_free() { 1 } else if round > @repairs.par { 2 } else { 3 }
+  @score.record(@number, stars, round, @repairs.par)
 }
 
 fn Game.undo(edit self) -> List<Text> {
@@ -318,7 +330,7 @@ fn refusal_message(change: Change, refusal: Refusal) -> Text {
 }
 
 fn Game.restart(edit self) -> List<Text> {
-  @works = Roadworks(@par.puzzle)
+  @works = Roadworks(@repairs.puzzle)
   @trip = TestDrive(@works.town)
   @overview()
 }

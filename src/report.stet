@@ -4,7 +4,7 @@ import ./directions { describe_route, door_list }
 import ./drive { TestDrive }
 import ./finish { finishes, has_finish }
 import ./grid { Lane, Stretch }
-import ./par { Par }
+import ./repairs { Repairs }
 import ./puzzle { is_within }
 import ./reach { Reach }
 import ./round { delivery_round, round_length }
@@ -12,8 +12,8 @@ import ./streets { Streets }
 import ./survey { Survey, Trap, no_traps_means_a_way_home }
 
 // The doors that are still waiting or, once there are none, the delivery round.
-pub fn verdict(par: Par, survey: Survey) -> List<Text> {
-  proved require is_within(par.puzzle.allowance, par.puzzle.town, survey.town)
+pub fn verdict(repairs: Repairs, survey: Survey) -> List<Text> {
+  proved require is_within(repairs.puzzle.allowance, repairs.puzzle.town, survey.town)
   claim if survey.town.works() {
     result.size > 0 and result[0].starts_with("Every door is served.")
   } else {
@@ -26,7 +26,7 @@ pub fn verdict(par: Par, survey: Survey) -> List<Text> {
 
   claim result[result.size - 1].starts_with("A perfect repair") == survey.town.is_perfect()
 
-  claim if survey.town.works() { result[result.size - 1] == outlook(par, survey) }
+  claim if survey.town.works() { result[result.size - 1] == outlook(repairs, survey) }
 
   // Its last line can't be taken for one of those on the test drive, which may come next.
   claim not result[result.size - 1].starts_with("The ")
@@ -38,29 +38,29 @@ pub fn verdict(par: Par, survey: Survey) -> List<Text> {
     "Every door is served. The town works! The round is {round.size - 1} stretches long:",
   ]
   lines += describe_route(town, round)
-  lines.push(outlook(par, survey))
+  lines.push(outlook(repairs, survey))
   lines
 }
 
 // The last line of the verdict on a town that works.
-fn outlook(par: Par, survey: Survey) -> Text {
-  proved require is_within(par.puzzle.allowance, par.puzzle.town, survey.town)
+fn outlook(repairs: Repairs, survey: Survey) -> Text {
+  proved require is_within(repairs.puzzle.allowance, repairs.puzzle.town, survey.town)
   proved require survey.town.works()
   claim result.starts_with("A perfect repair") == survey.town.is_trap_free()
-  claim result.starts_with("A perfect repair, and at par.") == par.is_met_by(survey.town)
+  claim result.starts_with("A perfect repair, and at par.") == repairs.is_at_par(survey.town)
   claim result.starts_with("Traps remain")
-    == (not survey.town.is_trap_free() and not has_finish(par.puzzle, survey.town))
+    == (not survey.town.is_trap_free() and not has_finish(repairs.puzzle, survey.town))
   claim result.starts_with("A careless driver")
-    == (not survey.town.is_trap_free() and has_finish(par.puzzle, survey.town))
+    == (not survey.town.is_trap_free() and has_finish(repairs.puzzle, survey.town))
 
   if survey.is_trap_free() {
-    excess = round_length(survey.town) - par.length
+    excess = round_length(survey.town) - repairs.par
     if excess == 0 {
       return "A perfect repair, and at par. Type next for a new town."
     }
 
     "A perfect repair, but {excess} stretches over par. Look for a shorter one, or type next."
-  } else if finishes(par.puzzle, survey.town).is_empty() {
+  } else if finishes(repairs.puzzle, survey.town).is_empty() {
     "Traps remain. A perfect repair needs other openings. Try some, or type next."
   } else {
     "A careless driver could still be trapped. Type traps to see where, or next."

@@ -1,21 +1,22 @@
 import ./sketch { hamlet, hamlet_puzzle, lane, streets_of, stretch }
 import ./town { Town }
 
-fn hamlet_par() -> Par { Par(hamlet_puzzle()) }
+fn hamlet_repairs() -> Repairs { Repairs(hamlet_puzzle()) }
 
 test "the round is printed only when every door is served" {
-  expect verdict(hamlet_par(), Survey(hamlet())) == ["Not served: door 2."]
+  expect verdict(hamlet_repairs(), Survey(hamlet())) == ["Not served: door 2."]
 
-  working = verdict(hamlet_par(), Survey(hamlet().changed([stretch("B2 C2")])))
+  working = verdict(hamlet_repairs(), Survey(hamlet().changed([stretch("B2 C2")])))
   expect working[0] == "Every door is served. The town works! The round is 6 stretches long:"
   expect working[working.size - 2].ends_with("go east to the depot.")
   expect working[working.size - 1].starts_with("A careless driver")
 }
 
 test "a repair is perfect only if it leaves no trap and serves every door" {
-  perfect = verdict(hamlet_par(), Survey(hamlet().changed([stretch("B2 C2"), stretch("C2 C3")])))
+  perfect =
+    verdict(hamlet_repairs(), Survey(hamlet().changed([stretch("B2 C2"), stretch("C2 C3")])))
   expect perfect[perfect.size - 1].starts_with("A perfect repair")
-  expect verdict(hamlet_par(), Survey(hamlet().changed([stretch("B1 C1")])))
+  expect verdict(hamlet_repairs(), Survey(hamlet().changed([stretch("B1 C1")])))
     == ["Not served: door 2."]
 }
 

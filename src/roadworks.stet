@@ -4,7 +4,7 @@ part proofs/roadworks, proofs/par_hints
 import ./finish { has_finish, is_finish, is_nearest_finish, nearest_finishes }
 import ./grid { Stretch }
 import ./nearness { distance, is_listed, step_gets_nearer }
-import ./par { Par, is_nearest_perfect }
+import ./repairs { Repairs, is_nearest_perfect }
 import ./puzzle {
   Allowance, Puzzle, cost, cost_of_opening, counts_no_more, is_perfect_repair, is_within,
   list_only_in, only_in,
@@ -137,8 +137,8 @@ pub spec fn Roadworks.is_hinted_before(self, a: Stretch, b: Stretch) -> Bool {
 }
 
 // The next step toward a nearest finish or, if there's no finish, toward a nearest perfect repair.
-pub fn Roadworks.next_step(self, par: Par) -> Step? {
-  proved require identical(par.puzzle, @puzzle)
+pub fn Roadworks.next_step(self, repairs: Repairs) -> Step? {
+  proved require identical(repairs.puzzle, @puzzle)
   claim (result is none) == @town.is_perfect()
   claim if result is some(step) {
     @objection(step.change) is none and (step.aim is :finish) == has_finish(@puzzle, @town)
@@ -163,7 +163,10 @@ pub fn Roadworks.next_step(self, par: Par) -> Step? {
 
   nearest = nearest_finishes(@puzzle, @town)
   if nearest.is_empty() {
-    return Step { change: try @change_toward(par.nearest_perfect(@town)), aim: :nearest_perfect }
+    return Step {
+      change: try @change_toward(repairs.nearest_perfect(@town)),
+      aim: :nearest_perfect,
+    }
   }
 
   change = try @change_toward(nearest)
@@ -172,9 +175,9 @@ pub fn Roadworks.next_step(self, par: Par) -> Step? {
 }
 
 // Whether some nearest repair at par has this stretch the other way.
-pub spec fn Roadworks.is_step_to_par(self, par: Par, stretch: Stretch) -> Bool {
+pub spec fn Roadworks.is_step_to_par(self, repairs: Repairs, stretch: Stretch) -> Bool {
   any goal: Town {
-    par.is_nearest_repair(@town, goal) and differs(@town, goal, stretch)
+    repairs.is_nearest_repair(@town, goal) and differs(@town, goal, stretch)
   }
 }
 
@@ -193,18 +196,18 @@ pub spec fn Roadworks.is_before_for_par(self, a: Stretch, b: Stretch) -> Bool {
 }
 
 // The next change toward a nearest repair at par.
-pub fn Roadworks.step_to_par(self, par: Par) -> Change? {
-  proved require identical(par.puzzle, @puzzle)
-  claim (result is none) == par.is_met_by(@town)
+pub fn Roadworks.step_to_par(self, repairs: Repairs) -> Change? {
+  proved require identical(repairs.puzzle, @puzzle)
+  claim (result is none) == repairs.is_at_par(@town)
   claim if result is some(change) { @objection(change) is none }
   claim if result is some(change) {
-    @is_step_to_par(par, change.stretch) and every other: Stretch {
-      if @is_step_to_par(par, other) { not @is_before_for_par(other, change.stretch) }
+    @is_step_to_par(repairs, change.stretch) and every other: Stretch {
+      if @is_step_to_par(repairs, other) { not @is_before_for_par(other, change.stretch) }
     }
   }
 
-  nearest = par.nearest_repairs(@town)
-  proof steps_to_par_are_listed(self, par, nearest)
+  nearest = repairs.nearest_repairs(@town)
+  proof steps_to_par_are_listed(self, repairs, nearest)
   @change_toward(nearest)
 }
 

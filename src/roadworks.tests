@@ -44,9 +44,9 @@ test "whatever the player has done, the steps to the repair are all accepted" (p
   }
 
   // At most two changes to put back, and two to make.
-  par = Par(works.puzzle)
+  repairs = Repairs(works.puzzle)
   for _ in 0..4 {
-    if works.next_step(par) is some(step) { works.apply(step.change) }
+    if works.next_step(repairs) is some(step) { works.apply(step.change) }
   }
 
   expect works.town == works.puzzle.repaired

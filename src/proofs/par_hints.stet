@@ -2,26 +2,26 @@
 part of roadworks
 
 // The steps toward these repairs are all the steps toward par, and there's none just when it's met.
-proof fn steps_to_par_are_listed(works: Roadworks, par: Par, nearest: [Town]) {
-  require identical(par.puzzle, works.puzzle)
-  require nearest.size > 0 and every goal in nearest { par.is_nearest_repair(works.town, goal) }
+proof fn steps_to_par_are_listed(works: Roadworks, repairs: Repairs, nearest: [Town]) {
+  require identical(repairs.puzzle, works.puzzle)
+  require nearest.size > 0 and every goal in nearest { repairs.is_nearest_repair(works.town, goal) }
   require every goal: Town {
-    if par.is_nearest_repair(works.town, goal) { is_listed(goal, nearest) }
+    if repairs.is_nearest_repair(works.town, goal) { is_listed(goal, nearest) }
   }
 
   claim every stretch: Stretch {
-    works.is_step_to_par(par, stretch) == works.is_step(nearest, stretch)
+    works.is_step_to_par(repairs, stretch) == works.is_step(nearest, stretch)
   }
 
-  claim if has_same_streets(nearest[0], works.town) { par.is_met_by(works.town) }
+  claim if has_same_streets(nearest[0], works.town) { repairs.is_at_par(works.town) }
   claim every stretch: Stretch {
-    if works.is_step_to_par(par, stretch) { not par.is_met_by(works.town) }
+    if works.is_step_to_par(repairs, stretch) { not repairs.is_at_par(works.town) }
   }
 
   town = works.town
   if has_same_streets(nearest[0], town) {
     same_streets_are_perfect(nearest[0], town)
-    more_streets_keep_rounds(nearest[0], town, par.length)
+    more_streets_keep_rounds(nearest[0], town, repairs.par)
   }
 
   prove every goal: Town {
@@ -34,17 +34,23 @@ proof fn steps_to_par_are_listed(works: Roadworks, par: Par, nearest: [Town]) {
   }
 }
 
-spec fn can_meet_par_in(par: Par, town: Town, changes: Int) -> Bool {
-  any goal: Town { par.is_met_by(goal) and distance(town, goal) <= changes }
+spec fn can_meet_par_in(repairs: Repairs, town: Town, changes: Int) -> Bool {
+  any goal: Town { repairs.is_at_par(goal) and distance(town, goal) <= changes }
 }
 
-proof fn par_gets_nearer(before: Roadworks, after: Town, par: Par, stretch: Stretch, left: Int) {
+proof fn par_gets_nearer(
+  before: Roadworks,
+  after: Town,
+  repairs: Repairs,
+  stretch: Stretch,
+  left: Int,
+) {
   require every other: Stretch { differs(before.town, after, other) == (other == stretch) }
-  require before.is_step_to_par(par, stretch), can_meet_par_in(par, before.town, left)
-  claim can_meet_par_in(par, after, left - 1) and left > 0
+  require before.is_step_to_par(repairs, stretch), can_meet_par_in(repairs, before.town, left)
+  claim can_meet_par_in(repairs, after, left - 1) and left > 0
 
   prove every goal: Town {
-    if par.is_nearest_repair(before.town, goal) and differs(before.town, goal, stretch) {
+    if repairs.is_nearest_repair(before.town, goal) and differs(before.town, goal, stretch) {
       distance(after, goal) <= left - 1
     }
   } by {
@@ -54,20 +60,20 @@ proof fn par_gets_nearer(before: Roadworks, after: Town, par: Par, stretch: Stre
 
 // Whatever the player has done so far, each step is accepted, and they end at par. Like
 // `follow_hints`, this is only here to be proved.
-pub fn Roadworks.follow_par_hints(edit self, par: Par) {
-  proved require identical(par.puzzle, @puzzle)
+pub fn Roadworks.follow_par_hints(edit self, repairs: Repairs) {
+  proved require identical(repairs.puzzle, @puzzle)
   claim terminates
-  claim succeeds and par.is_met_by(@town)
+  claim succeeds and repairs.is_at_par(@town)
   claim identical(@puzzle, old @puzzle)
 
-  spec var left = distance(@town, par.some_repair())
-  while @step_to_par(par) is some(change) {
-    invariant left >= 0 and can_meet_par_in(par, @town, left)
+  spec var left = distance(@town, repairs.some_at_par())
+  while @step_to_par(repairs) is some(change) {
+    invariant left >= 0 and can_meet_par_in(repairs, @town, left)
     decreases left
 
     spec before = self
     @apply(change)
-    proof par_gets_nearer(before, @town, par, change.stretch, left)
+    proof par_gets_nearer(before, @town, repairs, change.stretch, left)
     spec left -= 1
   }
 }

@@ -260,8 +260,8 @@ proof fn hint_settles(before: Roadworks, after: Roadworks, changed: [Stretch], s
 // Whatever the player has done so far, each hint is accepted, and they end in a perfect repair. It
 // returns the stretches that they had the player change. The game never calls this. It's here
 // because a claim can't make the calls that change a town.
-pub fn Roadworks.follow_hints(edit self, par: Par) -> List<Stretch> {
-  proved require identical(par.puzzle, @puzzle)
+pub fn Roadworks.follow_hints(edit self, repairs: Repairs) -> List<Stretch> {
+  proved require identical(repairs.puzzle, @puzzle)
   claim terminates
   claim succeeds and @town.is_perfect()
   claim identical(@puzzle, old @puzzle)
@@ -272,9 +272,9 @@ pub fn Roadworks.follow_hints(edit self, par: Par) -> List<Stretch> {
   // Hints near a perfect repair until there's a finish, and from then on they near a finish.
   spec most = 2 * @puzzle.allowance.closures
   spec var left = most
-  spec var far = distance(@town, par.some_repair())
+  spec var far = distance(@town, repairs.some_at_par())
   var changed = List<Stretch>()
-  while @next_step(par) is some(step) {
+  while @next_step(repairs) is some(step) {
     invariant if left == most { @can_mend_in(far) } else { @can_finish_in(left) }
     invariant if @puzzle.takes_every_opening() {
       changed.all_distinct(stretch => stretch) and @has_settled(changed)

@@ -1,5 +1,5 @@
 // Finds every perfect repair of a puzzle, its par, and the repairs that meet that.
-part proofs/par
+part proofs/repairs
 
 import ./finish { finishes, is_finish }
 import ./grid { Stretch }
@@ -26,39 +26,39 @@ pub spec fn achieves(puzzle: Puzzle, town: Town, length: Int) -> Bool {
   is_perfect_repair(puzzle, town) and town.has_round_within(length)
 }
 
-// The length of the shortest round of any perfect repair, and the repairs that have such a round.
-// The other perfect repairs are kept too, since finding them again would slow down each hint.
-pub type Par {
+// Every perfect repair of a puzzle, found once so that no hint has to search. `par` is the length
+// of the shortest round that any of them has, and `at_par` lists those that have such a round.
+pub type Repairs {
   pub readonly puzzle: Puzzle,
-  pub readonly length: Size,
-  repairs: List<Town>,
+  pub readonly par: Size,
   perfect: List<Town>,
+  at_par: List<Town>,
 }
   claim lists_perfect_repairs(@perfect, @puzzle)
-  claim @repairs.size > 0 and every repair in @repairs { achieves(@puzzle, repair, @length) }
-  claim every town: Town { not achieves(@puzzle, town, @length - 1) }
+  claim @at_par.size > 0 and every repair in @at_par { achieves(@puzzle, repair, @par) }
+  claim every town: Town { not achieves(@puzzle, town, @par - 1) }
   claim every town: Town {
-    if achieves(@puzzle, town, @length) { is_listed(town, @repairs) }
+    if achieves(@puzzle, town, @par) { is_listed(town, @at_par) }
   }
 
-pub spec fn Par.is_met_by(self, town: Town) -> Bool { achieves(@puzzle, town, @length) }
+pub spec fn Repairs.is_at_par(self, town: Town) -> Bool { achieves(@puzzle, town, @par) }
 
-pub spec fn Par.some_repair(self) -> Town {
-  claim @is_met_by(result)
+pub spec fn Repairs.some_at_par(self) -> Town {
+  claim @is_at_par(result)
 
-  @repairs[0]
+  @at_par[0]
 }
 
-pub spec fn Par.is_nearest_repair(self, town: Town, goal: Town) -> Bool {
-  @is_met_by(goal) and every other: Town {
-    if @is_met_by(other) { distance(town, goal) <= distance(town, other) }
+pub spec fn Repairs.is_nearest_repair(self, town: Town, goal: Town) -> Bool {
+  @is_at_par(goal) and every other: Town {
+    if @is_at_par(other) { distance(town, goal) <= distance(town, other) }
   }
 }
 
 // The shortest round that's known so far, and the repairs that have been found to have it.
 data Leaders { length: Size, repairs: List<Town> }
 
-pub fn Par.new(puzzle: Puzzle) -> Par {
+pub fn Repairs.new(puzzle: Puzzle) -> Repairs {
   claim identical(result.puzzle, puzzle)
 
   var leaders = Leaders { length: round_length(puzzle.repaired), repairs: [] }
@@ -73,21 +73,21 @@ pub fn Par.new(puzzle: Puzzle) -> Par {
     if achieves(puzzle, town, leaders.length) { leaders.match_town(town) }
   }
 
-  Par { puzzle, length: leaders.length, repairs: leaders.repairs, perfect }
+  Repairs { puzzle, par: leaders.length, perfect, at_par: leaders.repairs }
 }
 
 // The repairs at par that take the fewest changes from this town.
-pub fn Par.nearest_repairs(self, town: Town) -> List<Town> {
+pub fn Repairs.nearest_repairs(self, town: Town) -> List<Town> {
   claim result.size > 0 and every goal in result { @is_nearest_repair(town, goal) }
   claim every goal: Town {
     if @is_nearest_repair(town, goal) { is_listed(goal, result) }
   }
 
-  nearest_of(town, @repairs)
+  nearest_of(town, @at_par)
 }
 
 // The perfect repairs that take the fewest changes from this town, at par or not.
-pub fn Par.nearest_perfect(self, town: Town) -> List<Town> {
+pub fn Repairs.nearest_perfect(self, town: Town) -> List<Town> {
   claim result.size > 0 and every goal in result { is_nearest_perfect(@puzzle, town, goal) }
   claim every goal: Town {
     if is_nearest_perfect(@puzzle, town, goal) { is_listed(goal, result) }

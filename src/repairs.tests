@@ -15,11 +15,11 @@ fn expect_true_par(puzzle: Puzzle) {
   var perfect = List<Town>()
   try_everything(puzzle, puzzle.town, puzzle.town.streets.stretches(), edit perfect)
 
-  par = Par(puzzle)
-  expect par.perfect.size == perfect.size and perfect.all(town => par.perfect.has(town))
-  expect perfect.map(town => round_length(town)).min() == par.length
-  best = perfect.filter(town => round_length(town) == par.length)
-  expect par.repairs.size == best.size and best.all(town => par.repairs.has(town))
+  repairs = Repairs(puzzle)
+  expect repairs.perfect.size == perfect.size and perfect.all(town => repairs.perfect.has(town))
+  expect perfect.map(town => round_length(town)).min() == repairs.par
+  best = perfect.filter(town => round_length(town) == repairs.par)
+  expect repairs.at_par.size == best.size and best.all(town => repairs.at_par.has(town))
 }
 
 test "par and its repairs are those that trying every repair finds" {

@@ -1,5 +1,5 @@
 // Why the search misses no perfect repair, and finds all those at par.
-part of par
+part of repairs
 
 spec fn is_working_unclosed(puzzle: Puzzle, town: Town) -> Bool {
   town.works() and is_within(puzzle.allowance, puzzle.town, town) and puzzle.town.is_part_of(town)
