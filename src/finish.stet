@@ -2,10 +2,9 @@
 part proofs/finish
 
 import ./grid { Stretch }
-import ./nearness { distance, is_listed, nearest_of }
+import ./nearness { distance, is_listed }
 import ./puzzle {
-  Puzzle, cost, cost_of_opening, counts_no_more, is_perfect_repair, is_within, list_only_in,
-  only_in,
+  Puzzle, cost, cost_of_opening, is_perfect_repair, is_within, list_only_in, only_in,
 }
 import ./survey { Survey }
 import ./town { Town, differs, has_same_streets, more_streets_work, same_streets_are_perfect }
@@ -27,40 +26,23 @@ pub spec fn is_nearest_finish(puzzle: Puzzle, town: Town, goal: Town) -> Bool {
   }
 }
 
-// The finishes that take the fewest changes from the town as it stands.
-pub fn nearest_finishes(puzzle: Puzzle, town: Town) -> List<Town> {
-  proved require is_within(puzzle.allowance, puzzle.town, town)
-  claim every goal in result { is_nearest_finish(puzzle, town, goal) }
+// Searches for the finishes of a town in which nothing has been closed. One with a needless closure
+// counts too, since the player may make that closure.
+pub fn find_finishes(puzzle: Puzzle, opened: Town) -> List<Town> {
+  proved require is_within(puzzle.allowance, puzzle.town, opened) and puzzle.town.is_part_of(opened)
+  claim every goal in result { is_finish(puzzle, opened, goal) }
   claim every goal: Town {
-    if is_nearest_finish(puzzle, town, goal) { is_listed(goal, result) }
+    if is_finish(puzzle, opened, goal) { is_listed(goal, result) }
   }
 
-  claim result.is_empty() == not has_finish(puzzle, town)
-
-  nearest_of(town, finishes(puzzle, town))
-}
-
-// A finish with a needless closure counts too, since the player may have made that closure already.
-pub fn finishes(puzzle: Puzzle, town: Town) -> List<Town> {
-  proved require is_within(puzzle.allowance, puzzle.town, town)
-  claim every goal in result { is_finish(puzzle, town, goal) }
-  claim every goal: Town {
-    if is_finish(puzzle, town, goal) { is_listed(goal, result) }
-  }
-
-  claim result.is_empty() == not has_finish(puzzle, town)
-
-  reopened = without_closures(puzzle, town)
-  closable = closable_stretches(puzzle, reopened)
+  closable = closable_stretches(puzzle, opened)
   prove every goal: Town {
-    if is_finish(puzzle, town, goal) { differs_only_in(reopened, goal, closable) }
+    if is_finish(puzzle, opened, goal) { differs_only_in(opened, goal, closable) }
   } by {
-    prove goal.is_part_of(reopened)
+    prove goal.is_part_of(opened)
   }
 
-  found = finishes_by_closing(puzzle, reopened, closable)
-  prove if not found.is_empty() { is_finish(puzzle, town, found[0]) }
-  found
+  finishes_by_closing(puzzle, opened, closable)
 }
 
 fn closable_stretches(puzzle: Puzzle, town: Town) -> List<Stretch> {
@@ -88,26 +70,6 @@ fn can_spare(town: Town, stretch: Stretch) -> Bool {
   }
 
   Survey(closed).serves_every_door()
-}
-
-fn without_closures(puzzle: Puzzle, town: Town) -> Town {
-  proved require is_within(puzzle.allowance, puzzle.town, town)
-  claim is_within(puzzle.allowance, puzzle.town, result) and is_reopened(puzzle, town, result)
-
-  start = puzzle.town.streets.open
-  var reopened = town
-  for stretch in start {
-    invariant every other: Stretch {
-      reopened.streets.open.has(other)
-        == (town.streets.open.has(other) or (start.has(other) and not _rest.has(other)))
-    }
-
-    if not reopened.streets.is_open(stretch) { reopened.streets.toggle(stretch) }
-  }
-
-  proof counts_no_more(reopened.streets.open, start, town.streets.open, start)
-  proof counts_no_more(start, reopened.streets.open, start, town.streets.open)
-  reopened
 }
 
 // Tries each set of these open stretches that the allowance has room for.

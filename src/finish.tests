@@ -1,4 +1,5 @@
 import ./puzzle { Allowance }
+import ./repairs { Repairs }
 import ./sketch { hamlet, stretch }
 
 // The closures of each finish, once these comma-separated stretches of the hamlet are changed.
@@ -7,7 +8,8 @@ fn closures_after(changes: Str, allowed: Size) -> List<Text> {
   puzzle = Puzzle.checked(hamlet(), allowance, [stretch("B2 C2"), stretch("C2 C3")])
     else panic("not a repair")
   town = hamlet().changed(changes.split(',').map(names => stretch(names)))
-  finishes(puzzle, town)
+  Repairs(puzzle)
+    .finishes(town)
     .map(goal => {
       closed = puzzle.town.streets.open.difference(goal.streets.open)
       closed.map(part => part.name()).sorted().join(" ")

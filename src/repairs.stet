@@ -1,13 +1,13 @@
 // Finds every perfect repair of a puzzle, its par, and the repairs that meet that.
 part proofs/repairs
 
-import ./finish { finishes, is_finish }
+import ./finish { find_finishes, has_finish, is_finish, is_nearest_finish }
 import ./grid { Stretch }
 import ./nearness { distance, is_listed, nearest_of }
 import ./puzzle { Puzzle, cost_of_opening, is_perfect_repair, is_within, list_only_in, only_in }
 import ./round { round_length }
 import ./survey { Survey }
-import ./town { Town, has_same_streets, more_streets_keep_rounds, more_streets_work }
+import ./town { Town, differs, has_same_streets, more_streets_keep_rounds, more_streets_work }
 
 pub spec fn is_nearest_perfect(puzzle: Puzzle, town: Town, goal: Town) -> Bool {
   is_perfect_repair(puzzle, goal) and every other: Town {
@@ -76,6 +76,55 @@ pub fn Repairs.new(puzzle: Puzzle) -> Repairs {
   Repairs { puzzle, par: leaders.length, perfect, at_par: leaders.repairs }
 }
 
+// The perfect repairs that have just this town's openings.
+pub fn Repairs.finishes(self, town: Town) -> List<Town> {
+  proved require is_within(@puzzle.allowance, @puzzle.town, town)
+  claim every goal in result { is_finish(@puzzle, town, goal) }
+  claim every goal: Town {
+    if is_finish(@puzzle, town, goal) { is_listed(goal, result) }
+  }
+
+  claim result.is_empty() == not has_finish(@puzzle, town)
+
+  openable = @puzzle.town.closed_stretches()
+  found = @perfect.filter(goal => agree_on(openable, town, goal))
+  prove every goal in @perfect {
+    agree_on(openable, town, goal) == is_finish(@puzzle, town, goal)
+  }
+
+  prove every goal: Town {
+    every repair in @perfect {
+      if is_finish(@puzzle, town, goal) and has_same_streets(repair, goal) {
+        is_listed(goal, found)
+      }
+    }
+  } by {
+    prove is_finish(@puzzle, town, repair)
+  }
+
+  prove if not found.is_empty() { is_finish(@puzzle, town, found[0]) }
+  found
+}
+
+fn agree_on(stretches: [Stretch], a: Town, b: Town) -> Bool {
+  claim result == every stretch in stretches { not differs(a, b, stretch) }
+
+  stretches.all(stretch => a.streets.is_open(stretch) == b.streets.is_open(stretch))
+}
+
+// The finishes that take the fewest changes from the town as it stands.
+pub fn Repairs.nearest_finishes(self, town: Town) -> List<Town> {
+  proved require is_within(@puzzle.allowance, @puzzle.town, town)
+  claim every goal in result { is_nearest_finish(@puzzle, town, goal) }
+  claim every goal: Town {
+    if is_nearest_finish(@puzzle, town, goal) { is_listed(goal, result) }
+  }
+
+  claim result.is_empty() == not has_finish(@puzzle, town)
+
+  nearest_of(town, @finishes(town))
+}
+
 // The repairs at par that take the fewest changes from this town.
 pub fn Repairs.nearest_repairs(self, town: Town) -> List<Town> {
   claim result.size > 0 and every goal in result { @is_nearest_repair(town, goal) }
@@ -116,7 +165,7 @@ fn perfect_repairs(puzzle: Puzzle) -> List<Town> {
     invariant every repair in found { is_perfect_repair(puzzle, repair) }
     invariant every i in 0..index { lists_finishes(found, puzzle, candidates[i]) }
 
-    found += finishes(puzzle, opened)
+    found += find_finishes(puzzle, opened)
   }
 
   found

@@ -2,7 +2,7 @@
 import unicode
 import ./directions { describe_route, door_list }
 import ./drive { TestDrive }
-import ./finish { finishes, has_finish }
+import ./finish { has_finish }
 import ./grid { Lane, Stretch }
 import ./repairs { Repairs }
 import ./puzzle { is_within }
@@ -60,7 +60,7 @@ fn outlook(repairs: Repairs, survey: Survey) -> Text {
     }
 
     "A perfect repair, but {excess} stretches over par. Look for a shorter one, or type next."
-  } else if finishes(repairs.puzzle, survey.town).is_empty() {
+  } else if repairs.finishes(survey.town).is_empty() {
     "Traps remain. A perfect repair needs other openings. Try some, or type next."
   } else {
     "A careless driver could still be trapped. Type traps to see where, or next."

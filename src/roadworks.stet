@@ -1,7 +1,7 @@
 // The player's changes to a puzzle's town.
 part proofs/roadworks, proofs/par_hints
 
-import ./finish { has_finish, is_finish, is_nearest_finish, nearest_finishes }
+import ./finish { has_finish, is_finish, is_nearest_finish }
 import ./grid { Stretch }
 import ./nearness { distance, is_listed, step_gets_nearer }
 import ./repairs { Repairs, is_nearest_perfect }
@@ -161,7 +161,7 @@ pub fn Roadworks.next_step(self, repairs: Repairs) -> Step? {
     @puzzle.town.streets.open.has(step.change.stretch)
   }
 
-  nearest = nearest_finishes(@puzzle, @town)
+  nearest = repairs.nearest_finishes(@town)
   if nearest.is_empty() {
     return Step {
       change: try @change_toward(repairs.nearest_perfect(@town)),

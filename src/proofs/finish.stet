@@ -17,13 +17,6 @@ spec fn can_close(puzzle: Puzzle, town: Town, stretches: [Stretch]) -> Bool {
   }
 }
 
-spec fn is_reopened(puzzle: Puzzle, town: Town, reopened: Town) -> Bool {
-  every stretch: Stretch {
-    reopened.streets.open.has(stretch)
-      == (town.streets.open.has(stretch) or puzzle.town.streets.open.has(stretch))
-  }
-}
-
 spec fn differs_only_in(a: Town, b: Town, stretches: [Stretch]) -> Bool {
   every stretch: Stretch {
     if differs(a, b, stretch) { stretches.has(stretch) }
