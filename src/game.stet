@@ -3,6 +3,7 @@ import ./command { Command }
 import ./drive { TestDrive }
 import ./finish { has_finish }
 import ./grid { Lane, Move, Stretch, is_move }
+import ./hints
 import ./map { Marks }
 import ./repairs { Repairs }
 import ./puzzle { Puzzle }
@@ -251,7 +252,7 @@ fn Game.hint(edit self) -> Text {
   claim result.starts_with("Your openings will do")
     == (has_finish(@works.puzzle, @works.town) and not @works.town.is_perfect())
 
-  step = @works.next_step(@repairs) else return "There's nothing left to mend."
+  step = hints.next_step(@works, @repairs) else return "There's nothing left to mend."
   @score.note_hint(@number)
   advice = "{step.change.work.name} {step.change.stretch.name()}"
   puts_back = @works.changed_stretches().has(step.change.stretch)
@@ -267,7 +268,7 @@ fn Game.hint(edit self) -> Text {
 fn Game.par_hint(edit self) -> Text {
   claim (result == "You're at par already.") == @repairs.is_at_par(@works.town)
 
-  change = @works.step_to_par(@repairs) else return "You're at par already."
+  change = hints.step_to_par(@works, @repairs) else return "You're at par already."
   @score.note_hint(@number)
   again = if @works.changed_stretches().has(change.stretch) { " again" } else { "" }
   "For par, {change.work.name} {change.stretch.name()}{again}."

@@ -1,17 +1,7 @@
 // The player's changes to a puzzle's town.
-part proofs/roadworks, proofs/par_hints
-
-import ./finish { has_finish, is_finish, is_nearest_finish }
 import ./grid { Stretch }
-import ./nearness { distance, is_listed, step_gets_nearer }
-import ./repairs { Repairs, is_nearest_perfect }
-import ./puzzle {
-  Allowance, Puzzle, cost, cost_of_opening, counts_no_more, is_perfect_repair, is_within,
-  list_only_in, only_in,
-}
-import ./town {
-  Town, differences, differs, has_same_streets, more_streets_keep_rounds, same_streets_are_perfect,
-}
+import ./puzzle { Allowance, Puzzle, cost, cost_of_opening, is_within, only_in }
+import ./town { Town, differences, differs }
 
 pub type Roadworks { pub readonly puzzle: Puzzle, pub readonly town: Town, history: List<Town> }
   claim is_within(@puzzle.allowance, @puzzle.town, @town)
@@ -20,11 +10,6 @@ pub type Roadworks { pub readonly puzzle: Puzzle, pub readonly town: Town, histo
 pub type Work = open | close
 
 pub data Change { work: Work, stretch: Stretch }
-
-// A change to hint at, and the kind of repair that it leads toward.
-pub data Step { change: Change, aim: Aim }
-
-pub type Aim = finish | nearest_perfect
 
 pub type Refusal = outside_town | already_so | depot_street | over_allowance
 
@@ -111,134 +96,4 @@ pub fn Roadworks.changed_stretches(self) -> List<Stretch> {
   claim every stretch: Stretch { result.has(stretch) == differs(@town, @puzzle.town, stretch) }
 
   differences(@town, @puzzle.town)
-}
-
-// Whether some nearest finish has this stretch the other way.
-pub spec fn Roadworks.is_finishing_step(self, stretch: Stretch) -> Bool {
-  any goal: Town {
-    is_nearest_finish(@puzzle, @town, goal) and differs(@town, goal, stretch)
-  }
-}
-
-// Whether some nearest perfect repair has this stretch the other way.
-pub spec fn Roadworks.is_mending_step(self, stretch: Stretch) -> Bool {
-  any goal: Town {
-    is_nearest_perfect(@puzzle, @town, goal) and differs(@town, goal, stretch)
-  }
-}
-
-// Reopening comes before closing. Then the first junction decides, and then east comes before
-// south.
-pub spec fn Roadworks.is_hinted_before(self, a: Stretch, b: Stretch) -> Bool {
-  if @town.streets.open.has(a) != @town.streets.open.has(b) { return @town.streets.open.has(b) }
-  if a.first.row != b.first.row { return a.first.row < b.first.row }
-  if a.first.column != b.first.column { return a.first.column < b.first.column }
-  a.second.column > b.second.column
-}
-
-// The next step toward a nearest finish or, if there's no finish, toward a nearest perfect repair.
-pub fn Roadworks.next_step(self, repairs: Repairs) -> Step? {
-  proved require identical(repairs.puzzle, @puzzle)
-  claim (result is none) == @town.is_perfect()
-  claim if result is some(step) {
-    @objection(step.change) is none and (step.aim is :finish) == has_finish(@puzzle, @town)
-  }
-
-  claim if result is some(step) and not has_finish(@puzzle, @town) {
-    @is_mending_step(step.change.stretch) and every other: Stretch {
-      if @is_mending_step(other) { not @is_before_for_par(other, step.change.stretch) }
-    }
-  }
-
-  claim if result is some(step) and step.aim is :finish {
-    @is_finishing_step(step.change.stretch) and every other: Stretch {
-      if @is_finishing_step(other) { not @is_hinted_before(other, step.change.stretch) }
-    }
-  }
-
-  // Openings that will do are never taken back, or added to.
-  claim if result is some(step) and has_finish(@puzzle, @town) {
-    @puzzle.town.streets.open.has(step.change.stretch)
-  }
-
-  nearest = repairs.nearest_finishes(@town)
-  if nearest.is_empty() {
-    return Step {
-      change: try @change_toward(repairs.nearest_perfect(@town)),
-      aim: :nearest_perfect,
-    }
-  }
-
-  change = try @change_toward(nearest)
-  proof first_step_finishes(self, nearest, change.stretch)
-  Step { change, aim: :finish }
-}
-
-// Whether some nearest repair at par has this stretch the other way.
-pub spec fn Roadworks.is_step_to_par(self, repairs: Repairs, stretch: Stretch) -> Bool {
-  any goal: Town {
-    repairs.is_nearest_repair(@town, goal) and differs(@town, goal, stretch)
-  }
-}
-
-// Where a change to this stretch comes among the four kinds of step toward par.
-pub spec fn Roadworks.turn_of(self, stretch: Stretch) -> Int {
-  match (@puzzle.town.streets.open.has(stretch), @town.streets.open.has(stretch)) {
-    (true, false) => 1   // reopen one of the player's closures
-    (false, true) => 2   // close one of the player's openings
-    (false, false) => 3  // make an opening
-    (true, true) => 4    // make a closure
-  }
-}
-
-pub spec fn Roadworks.is_before_for_par(self, a: Stretch, b: Stretch) -> Bool {
-  @turn_of(a) < @turn_of(b) or (@turn_of(a) == @turn_of(b) and @is_hinted_before(a, b))
-}
-
-// The next change toward a nearest repair at par.
-pub fn Roadworks.step_to_par(self, repairs: Repairs) -> Change? {
-  proved require identical(repairs.puzzle, @puzzle)
-  claim (result is none) == repairs.is_at_par(@town)
-  claim if result is some(change) { @objection(change) is none }
-  claim if result is some(change) {
-    @is_step_to_par(repairs, change.stretch) and every other: Stretch {
-      if @is_step_to_par(repairs, other) { not @is_before_for_par(other, change.stretch) }
-    }
-  }
-
-  nearest = repairs.nearest_repairs(@town)
-  proof steps_to_par_are_listed(self, repairs, nearest)
-  @change_toward(nearest)
-}
-
-// The first change that any of these repairs calls for. The player's other changes are put back
-// first, to free the allowance, and openings come before closures. Ties go by reading order.
-fn Roadworks.change_toward(self, goals: [Town]) -> Change? {
-  proved require goals.size > 0
-  proved require every goal in goals { is_perfect_repair(@puzzle, goal) }
-
-  claim if result is some(change) {
-    @objection(change) is none and @is_first_step(goals, change.stretch)
-  } else {
-    @town.is_perfect() and has_same_streets(goals[0], @town)
-  }
-
-  now = @town.streets
-  left = now.stretches().filter(part => {
-    goals.any(goal => goal.streets.is_open(part) != now.is_open(part))
-  })
-
-  prove every part: Stretch { left.has(part) == @is_step(goals, part) }
-  proof if left.is_empty() { same_streets_are_perfect(goals[0], @town) }
-  stretch = try left.min_by(part => @rank(part))
-  prove @is_first_step(goals, stretch)
-  change = Change { work: if now.is_open(stretch) { :close } else { :open }, stretch }
-  proof first_step_is_accepted(self, goals, change)
-  change
-}
-
-fn Roadworks.rank(self, stretch: Stretch) -> (Bool, Bool, Int, Int, Int) {
-  is_open = @town.streets.is_open(stretch)
-  is_untouched = is_open == @puzzle.town.streets.is_open(stretch)
-  (is_untouched, is_open, stretch.first.row, stretch.first.column, stretch.second.row)
 }

@@ -33,21 +33,3 @@ test "undo takes back one change at a time" {
   expect works.changed_stretches().is_empty()
   expect not works.undo()
 }
-
-test "whatever the player has done, the steps to the repair are all accepted" (picks: List<u8>) {
-  var works = Roadworks(hamlet_puzzle())
-  stretches = works.town.streets.stretches()
-  for pick in picks {
-    part = stretches[Int(pick) % stretches.size]
-    work: Work = if works.town.streets.is_open(part) { :close } else { :open }
-    works.apply(Change { work, stretch: part }) catch _ {}
-  }
-
-  // At most two changes to put back, and two to make.
-  repairs = Repairs(works.puzzle)
-  for _ in 0..4 {
-    if works.next_step(repairs) is some(step) { works.apply(step.change) }
-  }
-
-  expect works.town == works.puzzle.repaired
-}

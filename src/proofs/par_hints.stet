@@ -1,5 +1,5 @@
 // Why `hint par` leads to par.
-part of roadworks
+part of hints
 
 // The steps toward these repairs are all the steps toward par, and there's none just when it's met.
 proof fn steps_to_par_are_listed(works: Roadworks, repairs: Repairs, nearest: [Town]) {
@@ -10,12 +10,12 @@ proof fn steps_to_par_are_listed(works: Roadworks, repairs: Repairs, nearest: [T
   }
 
   claim every stretch: Stretch {
-    works.is_step_to_par(repairs, stretch) == works.is_step(nearest, stretch)
+    is_step_to_par(works, repairs, stretch) == is_step(works, nearest, stretch)
   }
 
   claim if has_same_streets(nearest[0], works.town) { repairs.is_at_par(works.town) }
   claim every stretch: Stretch {
-    if works.is_step_to_par(repairs, stretch) { not repairs.is_at_par(works.town) }
+    if is_step_to_par(works, repairs, stretch) { not repairs.is_at_par(works.town) }
   }
 
   town = works.town
@@ -46,7 +46,7 @@ proof fn par_gets_nearer(
   left: Int,
 ) {
   require every other: Stretch { differs(before.town, after, other) == (other == stretch) }
-  require before.is_step_to_par(repairs, stretch), can_meet_par_in(repairs, before.town, left)
+  require is_step_to_par(before, repairs, stretch), can_meet_par_in(repairs, before.town, left)
   claim can_meet_par_in(repairs, after, left - 1) and left > 0
 
   prove every goal: Town {
@@ -60,20 +60,20 @@ proof fn par_gets_nearer(
 
 // Whatever the player has done so far, each step is accepted, and they end at par. Like
 // `follow_hints`, this is only here to be proved.
-pub fn Roadworks.follow_par_hints(edit self, repairs: Repairs) {
-  proved require identical(repairs.puzzle, @puzzle)
+pub fn follow_par_hints(edit works: Roadworks, repairs: Repairs) {
+  proved require identical(repairs.puzzle, works.puzzle)
   claim terminates
-  claim succeeds and repairs.is_at_par(@town)
-  claim identical(@puzzle, old @puzzle)
+  claim succeeds and repairs.is_at_par(works.town)
+  claim identical(works.puzzle, (old works).puzzle)
 
-  spec var left = distance(@town, repairs.some_at_par())
-  while @step_to_par(repairs) is some(change) {
-    invariant left >= 0 and can_meet_par_in(repairs, @town, left)
+  spec var left = distance(works.town, repairs.some_at_par())
+  while step_to_par(works, repairs) is some(change) {
+    invariant left >= 0 and can_meet_par_in(repairs, works.town, left)
     decreases left
 
-    spec before = self
-    @apply(change)
-    proof par_gets_nearer(before, @town, repairs, change.stretch, left)
+    spec before = works
+    works.apply(change)
+    proof par_gets_nearer(before, works.town, repairs, change.stretch, left)
     spec left -= 1
   }
 }

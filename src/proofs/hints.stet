@@ -1,5 +1,5 @@
 // Why hints lead to a repair.
-part of roadworks
+part of hints
 
 // Once all of the player's changes are part of the repair, the allowance has room for another part.
 proof fn repair_leaves_room(works: Roadworks, repair: Town, stretch: Stretch) {
@@ -26,26 +26,26 @@ proof fn repair_leaves_room(works: Roadworks, repair: Town, stretch: Stretch) {
   }
 }
 
-spec fn Roadworks.is_step(self, goals: [Town], stretch: Stretch) -> Bool {
-  any goal in goals { differs(@town, goal, stretch) }
+spec fn is_step(works: Roadworks, goals: [Town], stretch: Stretch) -> Bool {
+  any goal in goals { differs(works.town, goal, stretch) }
 }
 
-spec fn Roadworks.is_first_step(self, goals: [Town], stretch: Stretch) -> Bool {
-  @is_step(goals, stretch) and every other: Stretch {
-    if @is_step(goals, other) { @rank(stretch) <= @rank(other) }
+spec fn is_first_step(works: Roadworks, goals: [Town], stretch: Stretch) -> Bool {
+  is_step(works, goals, stretch) and every other: Stretch {
+    if is_step(works, goals, other) { rank(works, stretch) <= rank(works, other) }
   }
 }
 
 proof fn first_step_is_accepted(works: Roadworks, goals: [Town], change: Change) {
   require every goal in goals { is_within(works.puzzle.allowance, works.puzzle.town, goal) }
-  require works.is_first_step(goals, change.stretch)
+  require is_first_step(works, goals, change.stretch)
   require (change.work is :close) == works.town.streets.open.has(change.stretch)
   claim works.objection(change) is none
 
   if goals.first_where(goal => differs(works.town, goal, change.stretch)) is some(repair)
       and not differs(works.town, works.puzzle.town, change.stretch) {
     prove every other: Stretch {
-      if differs(works.town, repair, other) { works.is_step(goals, other) }
+      if differs(works.town, repair, other) { is_step(works, goals, other) }
     }
 
     repair_leaves_room(works, repair, change.stretch)
@@ -58,11 +58,11 @@ proof fn first_step_finishes(works: Roadworks, nearest: [Town], stretch: Stretch
     if is_nearest_finish(works.puzzle, works.town, goal) { is_listed(goal, nearest) }
   }
 
-  require works.is_first_step(nearest, stretch)
+  require is_first_step(works, nearest, stretch)
   claim not works.town.is_perfect() and works.puzzle.town.streets.open.has(stretch)
-  claim works.is_finishing_step(stretch)
+  claim is_finishing_step(works, stretch)
   claim every other: Stretch {
-    if works.is_finishing_step(other) { not works.is_hinted_before(other, stretch) }
+    if is_finishing_step(works, other) { not is_hinted_before(works, other, stretch) }
   }
 
   // A perfect repair is its own nearest finish.
@@ -74,22 +74,22 @@ proof fn first_step_finishes(works: Roadworks, nearest: [Town], stretch: Stretch
   }
 
   prove every other: Stretch {
-    if works.is_finishing_step(other) {
-      works.is_step(nearest, other) and works.puzzle.town.streets.open.has(other)
+    if is_finishing_step(works, other) {
+      is_step(works, nearest, other) and works.puzzle.town.streets.open.has(other)
     }
   }
 }
 
-spec fn Roadworks.can_finish_in(self, changes: Int) -> Bool {
+spec fn can_finish_in(works: Roadworks, changes: Int) -> Bool {
   any goal: Town {
-    is_finish(@puzzle, @town, goal) and distance(@town, goal) <= changes
+    is_finish(works.puzzle, works.town, goal) and distance(works.town, goal) <= changes
   }
 }
 
 // At worst, every closure has to be moved.
 proof fn finish_is_near(works: Roadworks) {
   claim if has_finish(works.puzzle, works.town) {
-    works.can_finish_in(2 * works.puzzle.allowance.closures)
+    can_finish_in(works, 2 * works.puzzle.allowance.closures)
   }
 
   (start, now) = (works.puzzle.town.streets.open, works.town.streets.open)
@@ -104,15 +104,16 @@ proof fn finish_is_near(works: Roadworks) {
 }
 
 // Whether a change to just this stretch has been made since then.
-spec fn Roadworks.follows(self, before: Roadworks, stretch: Stretch) -> Bool {
-  identical(before.puzzle, @puzzle)
-    and every other: Stretch { differs(before.town, @town, other) == (other == stretch) }
+spec fn follows(works: Roadworks, before: Roadworks, stretch: Stretch) -> Bool {
+  identical(before.puzzle, works.puzzle) and every other: Stretch {
+    differs(before.town, works.town, other) == (other == stretch)
+  }
 }
 
 proof fn finish_gets_nearer(before: Roadworks, after: Roadworks, stretch: Stretch, left: Int) {
-  require after.follows(before, stretch)
-  require before.is_finishing_step(stretch), before.can_finish_in(left)
-  claim after.can_finish_in(left - 1) and left > 0
+  require follows(after, before, stretch)
+  require is_finishing_step(before, stretch), can_finish_in(before, left)
+  claim can_finish_in(after, left - 1) and left > 0
 
   prove every goal: Town {
     if is_nearest_finish(before.puzzle, before.town, goal) and differs(before.town, goal, stretch) {
@@ -123,16 +124,16 @@ proof fn finish_gets_nearer(before: Roadworks, after: Roadworks, stretch: Stretc
   }
 }
 
-spec fn Roadworks.can_mend_in(self, changes: Int) -> Bool {
+spec fn can_mend_in(works: Roadworks, changes: Int) -> Bool {
   any goal: Town {
-    is_perfect_repair(@puzzle, goal) and distance(@town, goal) <= changes
+    is_perfect_repair(works.puzzle, goal) and distance(works.town, goal) <= changes
   }
 }
 
 proof fn repair_gets_nearer(before: Roadworks, after: Roadworks, stretch: Stretch, left: Int) {
-  require after.follows(before, stretch)
-  require before.is_mending_step(stretch), before.can_mend_in(left)
-  claim after.can_mend_in(left - 1) and left > 0
+  require follows(after, before, stretch)
+  require is_mending_step(before, stretch), can_mend_in(before, left)
+  claim can_mend_in(after, left - 1) and left > 0
 
   prove every goal: Town {
     if is_nearest_perfect(before.puzzle, before.town, goal)
@@ -145,37 +146,37 @@ proof fn repair_gets_nearer(before: Roadworks, after: Roadworks, stretch: Stretc
 }
 
 // Whether hints are heading for this repair, among others.
-spec fn Roadworks.heads_for(self, goal: Town) -> Bool {
-  if has_finish(@puzzle, @town) {
-    is_nearest_finish(@puzzle, @town, goal)
+spec fn heads_for(works: Roadworks, goal: Town) -> Bool {
+  if has_finish(works.puzzle, works.town) {
+    is_nearest_finish(works.puzzle, works.town, goal)
   } else {
-    is_nearest_perfect(@puzzle, @town, goal)
+    is_nearest_perfect(works.puzzle, works.town, goal)
   }
 }
 
 // Whether every repair that hints are heading for has these stretches as they now are.
-spec fn Roadworks.has_settled(self, stretches: [Stretch]) -> Bool {
+spec fn has_settled(works: Roadworks, stretches: [Stretch]) -> Bool {
   every goal: Town {
-    if @heads_for(goal) {
-      every stretch in stretches { not differs(@town, goal, stretch) }
+    if heads_for(works, goal) {
+      every stretch in stretches { not differs(works.town, goal, stretch) }
     }
   }
 }
 
 // Whether no nearest perfect repair closes one of the player's openings.
-spec fn Roadworks.keeps_openings(self) -> Bool {
+spec fn keeps_openings(works: Roadworks) -> Bool {
   every stretch: Stretch {
-    if @is_mending_step(stretch) { @turn_of(stretch) != 2 }
+    if is_mending_step(works, stretch) { turn_of(works, stretch) != 2 }
   }
 }
 
 // A finish can only turn up with the last opening. Openings are taken back before any is made, so
 // the repair that this one was made for has all of the others too, and is itself a finish.
 proof fn last_opening_finishes(before: Roadworks, after: Roadworks, goal: Town, stretch: Stretch) {
-  require after.follows(before, stretch), before.puzzle.takes_every_opening()
+  require follows(after, before, stretch), before.puzzle.takes_every_opening()
   require not has_finish(before.puzzle, before.town), has_finish(after.puzzle, after.town)
   require is_nearest_perfect(before.puzzle, before.town, goal), differs(before.town, goal, stretch)
-  require before.turn_of(stretch) <= 2 or before.keeps_openings()
+  require turn_of(before, stretch) <= 2 or keeps_openings(before)
   claim is_finish(after.puzzle, after.town, goal)
 
   (puzzle, start) = (before.puzzle, before.puzzle.town.streets.open)
@@ -192,12 +193,12 @@ proof fn last_opening_finishes(before: Roadworks, after: Roadworks, goal: Town, 
   if was.has(stretch) { cost_of_opening(start, now, was, stretch) }
 
   // So the step was a new opening, and it was the last that the allowance had room for.
-  prove before.turn_of(stretch) == 3
+  prove turn_of(before, stretch) == 3
   prove every other: Stretch {
     if now.has(other) and not start.has(other) { end.has(other) }
   } by {
     prove if other != stretch and differs(before.town, goal, other) {
-      before.is_mending_step(other)
+      is_mending_step(before, other)
     }
   }
 
@@ -212,12 +213,12 @@ proof fn last_opening_finishes(before: Roadworks, after: Roadworks, goal: Town, 
 
 // After a step toward one repair, hints head only for repairs that called for that step too.
 proof fn no_goal_is_new(before: Roadworks, after: Roadworks, goal: Town, stretch: Stretch) {
-  require after.follows(before, stretch)
-  require before.heads_for(goal), differs(before.town, goal, stretch)
+  require follows(after, before, stretch)
+  require heads_for(before, goal), differs(before.town, goal, stretch)
   require if has_finish(after.puzzle, after.town) { is_finish(after.puzzle, after.town, goal) }
   claim every other: Town {
-    if after.heads_for(other) {
-      before.heads_for(other) and not differs(after.town, other, stretch)
+    if heads_for(after, other) {
+      heads_for(before, other) and not differs(after.town, other, stretch)
     }
   } by {
     step_gets_nearer(before.town, after.town, goal, stretch)
@@ -234,19 +235,19 @@ proof fn no_goal_is_new(before: Roadworks, after: Roadworks, goal: Town, stretch
 }
 
 proof fn hint_settles(before: Roadworks, after: Roadworks, changed: [Stretch], stretch: Stretch) {
-  require after.follows(before, stretch), before.puzzle.takes_every_opening()
-  require before.has_settled(changed)
+  require follows(after, before, stretch), before.puzzle.takes_every_opening()
+  require has_settled(before, changed)
   require if has_finish(before.puzzle, before.town) {
-    before.is_finishing_step(stretch)
+    is_finishing_step(before, stretch)
   } else {
-    before.is_mending_step(stretch) and (before.turn_of(stretch) <= 2 or before.keeps_openings())
+    is_mending_step(before, stretch) and (turn_of(before, stretch) <= 2 or keeps_openings(before))
   }
 
-  claim not changed.has(stretch) and after.has_settled(changed + [stretch])
+  claim not changed.has(stretch) and has_settled(after, changed + [stretch])
 
   prove every goal: Town {
-    if before.heads_for(goal) and differs(before.town, goal, stretch) {
-      not changed.has(stretch) and after.has_settled(changed + [stretch])
+    if heads_for(before, goal) and differs(before.town, goal, stretch) {
+      not changed.has(stretch) and has_settled(after, changed + [stretch])
     }
   } by {
     if not has_finish(before.puzzle, before.town) and has_finish(after.puzzle, after.town) {
@@ -260,39 +261,41 @@ proof fn hint_settles(before: Roadworks, after: Roadworks, changed: [Stretch], s
 // Whatever the player has done so far, each hint is accepted, and they end in a perfect repair. It
 // returns the stretches that they had the player change. The game never calls this. It's here
 // because a claim can't make the calls that change a town.
-pub fn Roadworks.follow_hints(edit self, repairs: Repairs) -> List<Stretch> {
-  proved require identical(repairs.puzzle, @puzzle)
+pub fn follow_hints(edit works: Roadworks, repairs: Repairs) -> List<Stretch> {
+  proved require identical(repairs.puzzle, works.puzzle)
   claim terminates
-  claim succeeds and @town.is_perfect()
-  claim identical(@puzzle, old @puzzle)
+  claim succeeds and works.town.is_perfect()
+  claim identical(works.puzzle, (old works).puzzle)
 
   // No hint takes back an earlier one.
-  claim if succeeds and @puzzle.takes_every_opening() { result.all_distinct(stretch => stretch) }
+  claim if succeeds and works.puzzle.takes_every_opening() {
+    result.all_distinct(stretch => stretch)
+  }
 
   // Hints near a perfect repair until there's a finish, and from then on they near a finish.
-  spec most = 2 * @puzzle.allowance.closures
+  spec most = 2 * works.puzzle.allowance.closures
   spec var left = most
-  spec var far = distance(@town, repairs.some_at_par())
+  spec var far = distance(works.town, repairs.some_at_par())
   var changed = List<Stretch>()
-  while @next_step(repairs) is some(step) {
-    invariant if left == most { @can_mend_in(far) } else { @can_finish_in(left) }
-    invariant if @puzzle.takes_every_opening() {
-      changed.all_distinct(stretch => stretch) and @has_settled(changed)
+  while next_step(works, repairs) is some(step) {
+    invariant if left == most { can_mend_in(works, far) } else { can_finish_in(works, left) }
+    invariant if works.puzzle.takes_every_opening() {
+      changed.all_distinct(stretch => stretch) and has_settled(works, changed)
     }
 
     decreases (left, far)
 
-    spec before = self
-    @apply(step.change)
+    spec before = works
+    works.apply(step.change)
     proof if step.aim is :finish {
       finish_is_near(before)
-      finish_gets_nearer(before, self, step.change.stretch, left)
+      finish_gets_nearer(before, works, step.change.stretch, left)
     } else {
-      repair_gets_nearer(before, self, step.change.stretch, far)
+      repair_gets_nearer(before, works, step.change.stretch, far)
     }
 
-    proof if @puzzle.takes_every_opening() {
-      hint_settles(before, self, changed, step.change.stretch)
+    proof if works.puzzle.takes_every_opening() {
+      hint_settles(before, works, changed, step.change.stretch)
     }
 
     changed.push(step.change.stretch)
