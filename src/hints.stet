@@ -32,13 +32,22 @@ pub spec fn is_mending_step(works: Roadworks, stretch: Stretch) -> Bool {
   }
 }
 
-// Reopening comes before closing. Then the first junction decides, and then east comes before
-// south.
-pub spec fn is_hinted_before(works: Roadworks, a: Stretch, b: Stretch) -> Bool {
-  if works.town.streets.open.has(a) != works.town.streets.open.has(b) {
-    return works.town.streets.open.has(b)
-  }
+// The kinds of step, in the order that hints prefer them.
+pub type StepKind = take_back_closure | take_back_opening | new_opening | new_closure
 
+pub spec fn kind_of(works: Roadworks, stretch: Stretch) -> StepKind {
+  match (works.puzzle.town.streets.open.has(stretch), works.town.streets.open.has(stretch)) {
+    (true, false) => :take_back_closure
+    (false, true) => :take_back_opening
+    (false, false) => :new_opening
+    (true, true) => :new_closure
+  }
+}
+
+// The kind of step decides, then the first junction, and then east comes before south.
+pub spec fn is_hinted_before(works: Roadworks, a: Stretch, b: Stretch) -> Bool {
+  (a_kind, b_kind) = (kind_of(works, a), kind_of(works, b))
+  if a_kind != b_kind { return Int(a_kind) < Int(b_kind) }
   if a.first.row != b.first.row { return a.first.row < b.first.row }
   if a.first.column != b.first.column { return a.first.column < b.first.column }
   a.second.column > b.second.column
@@ -55,7 +64,7 @@ pub fn next_step(works: Roadworks, repairs: Repairs) -> Step? {
 
   claim if result is some(step) and not has_finish(works.puzzle, works.town) {
     is_mending_step(works, step.change.stretch) and every other: Stretch {
-      if is_mending_step(works, other) { not is_before_for_par(works, other, step.change.stretch) }
+      if is_mending_step(works, other) { not is_hinted_before(works, other, step.change.stretch) }
     }
   }
 
@@ -90,21 +99,6 @@ pub spec fn is_step_to_par(works: Roadworks, repairs: Repairs, stretch: Stretch)
   }
 }
 
-// Where a change to this stretch comes among the four kinds of step toward par.
-pub spec fn turn_of(works: Roadworks, stretch: Stretch) -> Int {
-  match (works.puzzle.town.streets.open.has(stretch), works.town.streets.open.has(stretch)) {
-    (true, false) => 1   // reopen one of the player's closures
-    (false, true) => 2   // close one of the player's openings
-    (false, false) => 3  // make an opening
-    (true, true) => 4    // make a closure
-  }
-}
-
-pub spec fn is_before_for_par(works: Roadworks, a: Stretch, b: Stretch) -> Bool {
-  turn_of(works, a) < turn_of(works, b)
-    or (turn_of(works, a) == turn_of(works, b) and is_hinted_before(works, a, b))
-}
-
 // The next change toward a nearest repair at par.
 pub fn step_to_par(works: Roadworks, repairs: Repairs) -> Change? {
   proved require identical(repairs.puzzle, works.puzzle)
@@ -113,7 +107,7 @@ pub fn step_to_par(works: Roadworks, repairs: Repairs) -> Change? {
   claim if result is some(change) {
     is_step_to_par(works, repairs, change.stretch) and every other: Stretch {
       if is_step_to_par(works, repairs, other) {
-        not is_before_for_par(works, other, change.stretch)
+        not is_hinted_before(works, other, change.stretch)
       }
     }
   }

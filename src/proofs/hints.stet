@@ -163,10 +163,14 @@ spec fn has_settled(works: Roadworks, stretches: [Stretch]) -> Bool {
   }
 }
 
+spec fn takes_back(works: Roadworks, stretch: Stretch) -> Bool {
+  kind_of(works, stretch) is :take_back_closure | :take_back_opening
+}
+
 // Whether no nearest perfect repair closes one of the player's openings.
 spec fn keeps_openings(works: Roadworks) -> Bool {
   every stretch: Stretch {
-    if is_mending_step(works, stretch) { turn_of(works, stretch) != 2 }
+    if is_mending_step(works, stretch) { kind_of(works, stretch) is not :take_back_opening }
   }
 }
 
@@ -176,7 +180,7 @@ proof fn last_opening_finishes(before: Roadworks, after: Roadworks, goal: Town, 
   require follows(after, before, stretch), before.puzzle.takes_every_opening()
   require not has_finish(before.puzzle, before.town), has_finish(after.puzzle, after.town)
   require is_nearest_perfect(before.puzzle, before.town, goal), differs(before.town, goal, stretch)
-  require turn_of(before, stretch) <= 2 or keeps_openings(before)
+  require takes_back(before, stretch) or keeps_openings(before)
   claim is_finish(after.puzzle, after.town, goal)
 
   (puzzle, start) = (before.puzzle, before.puzzle.town.streets.open)
@@ -193,7 +197,7 @@ proof fn last_opening_finishes(before: Roadworks, after: Roadworks, goal: Town, 
   if was.has(stretch) { cost_of_opening(start, now, was, stretch) }
 
   // So the step was a new opening, and it was the last that the allowance had room for.
-  prove turn_of(before, stretch) == 3
+  prove kind_of(before, stretch) is :new_opening
   prove every other: Stretch {
     if now.has(other) and not start.has(other) { end.has(other) }
   } by {
@@ -240,7 +244,7 @@ proof fn hint_settles(before: Roadworks, after: Roadworks, changed: [Stretch], s
   require if has_finish(before.puzzle, before.town) {
     is_finishing_step(before, stretch)
   } else {
-    is_mending_step(before, stretch) and (turn_of(before, stretch) <= 2 or keeps_openings(before))
+    is_mending_step(before, stretch) and (takes_back(before, stretch) or keeps_openings(before))
   }
 
   claim not changed.has(stretch) and has_settled(after, changed + [stretch])
