@@ -2,7 +2,7 @@
 part proofs/finish
 
 import ./grid { Stretch }
-import ./nearness { distance, is_listed }
+import ./nearness { is_listed }
 import ./puzzle {
   Puzzle, cost, cost_of_opening, is_perfect_repair, is_within, list_only_in, only_in,
 }
@@ -18,12 +18,6 @@ pub spec fn is_finish(puzzle: Puzzle, town: Town, goal: Town) -> Bool {
 
 pub spec fn has_finish(puzzle: Puzzle, town: Town) -> Bool {
   any goal: Town { is_finish(puzzle, town, goal) }
-}
-
-pub spec fn is_nearest_finish(puzzle: Puzzle, town: Town, goal: Town) -> Bool {
-  is_finish(puzzle, town, goal) and every other: Town {
-    if is_finish(puzzle, town, other) { distance(town, goal) <= distance(town, other) }
-  }
 }
 
 // Searches for the finishes of a town in which nothing has been closed. One with a needless closure

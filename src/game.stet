@@ -252,26 +252,17 @@ fn Game.hint(edit self) -> Text {
   claim result.starts_with("Your openings will do")
     == (has_finish(@works.puzzle, @works.town) and not @works.town.is_perfect())
 
-  step = hints.next_step(@works, @repairs) else return "There's nothing left to mend."
+  step = hints.step_to_perfect(@works, @repairs) else return "There's nothing left to mend."
   @score.note_hint(@number)
-  advice = "{step.change.work.name} {step.change.stretch.name()}"
-  puts_back = @works.changed_stretches().has(step.change.stretch)
-  match (step.aim, puts_back) {
-    (:finish, true) => "Your openings will do. Now {advice} again."
-    (:finish, false) => "Your openings will do. Now {advice}."
-    (:nearest_perfect, true) =>
-      "The surveyor's repair differs from yours. To follow it, {advice} again."
-    (:nearest_perfect, false) => "The surveyor would {advice}."
-  }
+  report.hint(@works, step)
 }
 
 fn Game.par_hint(edit self) -> Text {
   claim (result == "You're at par already.") == @repairs.is_at_par(@works.town)
 
-  change = hints.step_to_par(@works, @repairs) else return "You're at par already."
+  step = hints.step_to_par(@works, @repairs) else return "You're at par already."
   @score.note_hint(@number)
-  again = if @works.changed_stretches().has(change.stretch) { " again" } else { "" }
-  "For par, {change.work.name} {change.stretch.name()}{again}."
+  report.hint(@works, step)
 }
 
 fn Game.change(edit self, change: Change) -> List<Text> {

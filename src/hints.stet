@@ -1,13 +1,13 @@
 // Chooses the change that a hint names.
-part proofs/hints, proofs/par_hints
+part proofs/hints
 
-import ./finish { has_finish, is_finish, is_nearest_finish }
+import ./finish { has_finish, is_finish }
 import ./grid { Stretch }
 import ./nearness { distance, is_listed, step_gets_nearer }
 import ./puzzle {
   cost_of_opening, counts_no_more, is_perfect_repair, is_within, list_only_in, only_in,
 }
-import ./repairs { Repairs, is_nearest_perfect }
+import ./repairs { Aim, Repairs }
 import ./roadworks { Change, Roadworks }
 import ./town {
   Town, differs, has_same_streets, more_streets_keep_rounds, same_streets_are_perfect,
@@ -15,22 +15,6 @@ import ./town {
 
 // A change to hint at, and the kind of repair that it leads toward.
 pub data Step { change: Change, aim: Aim }
-
-pub type Aim = finish | nearest_perfect
-
-// Whether some nearest finish has this stretch the other way.
-pub spec fn is_finishing_step(works: Roadworks, stretch: Stretch) -> Bool {
-  any goal: Town {
-    is_nearest_finish(works.puzzle, works.town, goal) and differs(works.town, goal, stretch)
-  }
-}
-
-// Whether some nearest perfect repair has this stretch the other way.
-pub spec fn is_mending_step(works: Roadworks, stretch: Stretch) -> Bool {
-  any goal: Town {
-    is_nearest_perfect(works.puzzle, works.town, goal) and differs(works.town, goal, stretch)
-  }
-}
 
 // The kinds of step, in the order that hints prefer them.
 pub type StepKind = take_back_closure | take_back_opening | new_opening | new_closure
@@ -53,25 +37,34 @@ pub spec fn is_hinted_before(works: Roadworks, a: Stretch, b: Stretch) -> Bool {
   a.second.column > b.second.column
 }
 
-// The next step toward a nearest finish or, if there's no finish, toward a nearest perfect repair.
-pub fn next_step(works: Roadworks, repairs: Repairs) -> Step? {
+// Whether some nearest goal has this stretch the other way.
+pub spec fn is_step(repairs: Repairs, aim: Aim, town: Town, stretch: Stretch) -> Bool {
+  any goal: Town {
+    repairs.is_nearest(aim, town, goal) and differs(town, goal, stretch)
+  }
+}
+
+// Whether the game accepts this step, and no other step with its aim is hinted before it.
+pub spec fn is_first_step(works: Roadworks, repairs: Repairs, step: Step) -> Bool {
+  (aim, stretch) = (step.aim, step.change.stretch)
+  works.objection(step.change) is none
+    and is_step(repairs, aim, works.town, stretch)
+    and every other: Stretch {
+      if is_step(repairs, aim, works.town, other) { not is_hinted_before(works, other, stretch) }
+    }
+}
+
+// A plain `hint` keeps the player's openings if they'll do.
+pub spec fn plain_aim(works: Roadworks) -> Aim {
+  if has_finish(works.puzzle, works.town) { :finish } else { :perfect }
+}
+
+// The step that `hint` names.
+pub fn step_to_perfect(works: Roadworks, repairs: Repairs) -> Step? {
   proved require identical(repairs.puzzle, works.puzzle)
   claim (result is none) == works.town.is_perfect()
   claim if result is some(step) {
-    works.objection(step.change) is none
-      and (step.aim is :finish) == has_finish(works.puzzle, works.town)
-  }
-
-  claim if result is some(step) and not has_finish(works.puzzle, works.town) {
-    is_mending_step(works, step.change.stretch) and every other: Stretch {
-      if is_mending_step(works, other) { not is_hinted_before(works, other, step.change.stretch) }
-    }
-  }
-
-  claim if result is some(step) and step.aim is :finish {
-    is_finishing_step(works, step.change.stretch) and every other: Stretch {
-      if is_finishing_step(works, other) { not is_hinted_before(works, other, step.change.stretch) }
-    }
+    step.aim == plain_aim(works) and is_first_step(works, repairs, step)
   }
 
   // Openings that will do are never taken back, or added to.
@@ -79,54 +72,38 @@ pub fn next_step(works: Roadworks, repairs: Repairs) -> Step? {
     works.puzzle.town.streets.open.has(step.change.stretch)
   }
 
-  nearest = repairs.nearest_finishes(works.town)
-  if nearest.is_empty() {
-    return Step {
-      change: try change_toward(works, repairs.nearest_perfect(works.town)),
-      aim: :nearest_perfect,
-    }
-  }
-
-  change = try change_toward(works, nearest)
-  proof first_step_finishes(works, nearest, change.stretch)
-  Step { change, aim: :finish }
+  aim: Aim = if repairs.finishes(works.town).is_empty() { :perfect } else { :finish }
+  step_toward(works, repairs, aim)
 }
 
-// Whether some nearest repair at par has this stretch the other way.
-pub spec fn is_step_to_par(works: Roadworks, repairs: Repairs, stretch: Stretch) -> Bool {
-  any goal: Town {
-    repairs.is_nearest_repair(works.town, goal) and differs(works.town, goal, stretch)
-  }
-}
-
-// The next change toward a nearest repair at par.
-pub fn step_to_par(works: Roadworks, repairs: Repairs) -> Change? {
+// The step that `hint par` names.
+pub fn step_to_par(works: Roadworks, repairs: Repairs) -> Step? {
   proved require identical(repairs.puzzle, works.puzzle)
   claim (result is none) == repairs.is_at_par(works.town)
-  claim if result is some(change) { works.objection(change) is none }
-  claim if result is some(change) {
-    is_step_to_par(works, repairs, change.stretch) and every other: Stretch {
-      if is_step_to_par(works, repairs, other) {
-        not is_hinted_before(works, other, change.stretch)
-      }
-    }
-  }
+  claim if result is some(step) { step.aim is :par and is_first_step(works, repairs, step) }
 
-  nearest = repairs.nearest_repairs(works.town)
-  proof steps_to_par_are_listed(works, repairs, nearest)
-  change_toward(works, nearest)
+  step_toward(works, repairs, :par)
 }
 
-// The first change that any of these repairs calls for. The player's other changes are put back
-// first, to free the allowance, and openings come before closures. Ties go by reading order.
-fn change_toward(works: Roadworks, goals: [Town]) -> Change? {
+fn step_toward(works: Roadworks, repairs: Repairs, aim: Aim) -> Step? {
+  proved require identical(repairs.puzzle, works.puzzle)
+  proved require if aim is :finish { has_finish(works.puzzle, works.town) }
+  claim (result is none) == repairs.is_goal(aim, works.town, works.town)
+  claim if result is some(step) { step.aim == aim and is_first_step(works, repairs, step) }
+
+  nearest = repairs.nearest(aim, works.town)
+  proof steps_are_listed(repairs, aim, works.town, nearest)
+  Step { change: try first_change(works, nearest), aim }
+}
+
+// The first change that any of these goals calls for.
+fn first_change(works: Roadworks, goals: [Town]) -> Change? {
   proved require goals.size > 0
   proved require every goal in goals { is_perfect_repair(works.puzzle, goal) }
-
   claim if result is some(change) {
-    works.objection(change) is none and is_first_step(works, goals, change.stretch)
+    works.objection(change) is none and ranks_first(works, goals, change.stretch)
   } else {
-    works.town.is_perfect() and has_same_streets(goals[0], works.town)
+    has_same_streets(goals[0], works.town)
   }
 
   now = works.town.streets
@@ -134,15 +111,16 @@ fn change_toward(works: Roadworks, goals: [Town]) -> Change? {
     goals.any(goal => goal.streets.is_open(part) != now.is_open(part))
   })
 
-  prove every part: Stretch { left.has(part) == is_step(works, goals, part) }
-  proof if left.is_empty() { same_streets_are_perfect(goals[0], works.town) }
+  prove every part: Stretch { left.has(part) == calls_for(goals, works.town, part) }
   stretch = try left.min_by(part => rank(works, part))
-  prove is_first_step(works, goals, stretch)
+  prove ranks_first(works, goals, stretch)
   change = Change { work: if now.is_open(stretch) { :close } else { :open }, stretch }
-  proof first_step_is_accepted(works, goals, change)
+  proof first_change_is_accepted(works, goals, change)
   change
 }
 
+// The player's changes are put back first, to free the allowance, and openings come before
+// closures. Ties go by reading order.
 fn rank(works: Roadworks, stretch: Stretch) -> (Bool, Bool, Int, Int, Int) {
   is_open = works.town.streets.is_open(stretch)
   is_untouched = is_open == works.puzzle.town.streets.is_open(stretch)

@@ -13,7 +13,7 @@ test "whatever the player has done, the steps to the repair are all accepted" (p
   // At most two changes to put back, and two to make.
   repairs = Repairs(works.puzzle)
   for _ in 0..4 {
-    if next_step(works, repairs) is some(step) { works.apply(step.change) }
+    if step_to_perfect(works, repairs) is some(step) { works.apply(step.change) }
   }
 
   expect works.town == works.puzzle.repaired

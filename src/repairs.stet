@@ -1,19 +1,13 @@
 // Finds every perfect repair of a puzzle, its par, and the repairs that meet that.
 part proofs/repairs
 
-import ./finish { find_finishes, has_finish, is_finish, is_nearest_finish }
+import ./finish { find_finishes, has_finish, is_finish }
 import ./grid { Stretch }
 import ./nearness { distance, is_listed, nearest_of }
 import ./puzzle { Puzzle, cost_of_opening, is_perfect_repair, is_within, list_only_in, only_in }
 import ./round { round_length }
 import ./survey { Survey }
 import ./town { Town, differs, has_same_streets, more_streets_keep_rounds, more_streets_work }
-
-pub spec fn is_nearest_perfect(puzzle: Puzzle, town: Town, goal: Town) -> Bool {
-  is_perfect_repair(puzzle, goal) and every other: Town {
-    if is_perfect_repair(puzzle, other) { distance(town, goal) <= distance(town, other) }
-  }
-}
 
 spec fn lists_perfect_repairs(found: [Town], puzzle: Puzzle) -> Bool {
   (every repair in found { is_perfect_repair(puzzle, repair) }) and every town: Town {
@@ -49,9 +43,22 @@ pub spec fn Repairs.some_at_par(self) -> Town {
   @at_par[0]
 }
 
-pub spec fn Repairs.is_nearest_repair(self, town: Town, goal: Town) -> Bool {
-  @is_at_par(goal) and every other: Town {
-    if @is_at_par(other) { distance(town, goal) <= distance(town, other) }
+// Which perfect repairs count as goals: those with just the player's openings, all of them, or
+// those at par.
+pub type Aim = finish | perfect | par
+
+pub spec fn Repairs.is_goal(self, aim: Aim, town: Town, goal: Town) -> Bool {
+  match aim {
+    :finish => is_finish(@puzzle, town, goal)
+    :perfect => is_perfect_repair(@puzzle, goal)
+    :par => @is_at_par(goal)
+  }
+}
+
+// Whether this is a goal, and no other takes fewer changes from the town.
+pub spec fn Repairs.is_nearest(self, aim: Aim, town: Town, goal: Town) -> Bool {
+  @is_goal(aim, town, goal) and every other: Town {
+    if @is_goal(aim, town, other) { distance(town, goal) <= distance(town, other) }
   }
 }
 
@@ -112,37 +119,20 @@ fn agree_on(stretches: [Stretch], a: Town, b: Town) -> Bool {
   stretches.all(stretch => a.streets.is_open(stretch) == b.streets.is_open(stretch))
 }
 
-// The finishes that take the fewest changes from the town as it stands.
-pub fn Repairs.nearest_finishes(self, town: Town) -> List<Town> {
+// The goals that take the fewest changes from this town.
+pub fn Repairs.nearest(self, aim: Aim, town: Town) -> List<Town> {
   proved require is_within(@puzzle.allowance, @puzzle.town, town)
-  claim every goal in result { is_nearest_finish(@puzzle, town, goal) }
+  proved require if aim is :finish { has_finish(@puzzle, town) }
+  claim result.size > 0 and every goal in result { @is_nearest(aim, town, goal) }
   claim every goal: Town {
-    if is_nearest_finish(@puzzle, town, goal) { is_listed(goal, result) }
+    if @is_nearest(aim, town, goal) { is_listed(goal, result) }
   }
 
-  claim result.is_empty() == not has_finish(@puzzle, town)
-
-  nearest_of(town, @finishes(town))
-}
-
-// The repairs at par that take the fewest changes from this town.
-pub fn Repairs.nearest_repairs(self, town: Town) -> List<Town> {
-  claim result.size > 0 and every goal in result { @is_nearest_repair(town, goal) }
-  claim every goal: Town {
-    if @is_nearest_repair(town, goal) { is_listed(goal, result) }
+  match aim {
+    :finish => nearest_of(town, @finishes(town))
+    :perfect => nearest_of(town, @perfect)
+    :par => nearest_of(town, @at_par)
   }
-
-  nearest_of(town, @at_par)
-}
-
-// The perfect repairs that take the fewest changes from this town, at par or not.
-pub fn Repairs.nearest_perfect(self, town: Town) -> List<Town> {
-  claim result.size > 0 and every goal in result { is_nearest_perfect(@puzzle, town, goal) }
-  claim every goal: Town {
-    if is_nearest_perfect(@puzzle, town, goal) { is_listed(goal, result) }
-  }
-
-  nearest_of(town, @perfect)
 }
 
 fn Leaders.try_repair(edit self, puzzle: Puzzle, repair: Town) {

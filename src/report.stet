@@ -5,8 +5,10 @@ import ./drive { TestDrive }
 import ./finish { has_finish }
 import ./grid { Lane, Stretch }
 import ./repairs { Repairs }
+import ./hints { Step }
 import ./puzzle { is_within }
 import ./reach { Reach }
+import ./roadworks { Roadworks }
 import ./round { delivery_round, round_length }
 import ./streets { Streets }
 import ./survey { Survey, Trap, no_traps_means_a_way_home }
@@ -195,3 +197,16 @@ pub fn cut_back(trip: TestDrive, closed: Stretch) -> Text {
 pub fn waiting_place(trip: TestDrive) -> Text { "The test drive waits {place(trip.van())}." }
 
 fn place(van: Lane) -> Text { "at {van.to.name()}, facing {van.heading().name}" }
+
+// The change that a hint names is worded so that the player can type it as it's printed.
+pub fn hint(works: Roadworks, step: Step) -> Text {
+  puts_back = works.changed_stretches().has(step.change.stretch)
+  again = if puts_back { " again" } else { "" }
+  advice = "{step.change.work.name} {step.change.stretch.name()}{again}"
+  match step.aim {
+    :finish => "Your openings will do. Now {advice}."
+    :perfect if puts_back => "The surveyor's repair differs from yours. To follow it, {advice}."
+    :perfect => "The surveyor would {advice}."
+    :par => "For par, {advice}."
+  }
+}
