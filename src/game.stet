@@ -1,4 +1,4 @@
-// A game in progress. Each command is answered with the lines to print.
+// A game in progress. Each command is answered with the lines to print, which report.stet words.
 import ./command { Command }
 import ./drive { TestDrive }
 import ./finish { has_finish }
@@ -7,22 +7,13 @@ import ./hints
 import ./map { Marks }
 import ./repairs { Repairs }
 import ./puzzle { Puzzle }
-import ./report
-import ./roadworks { Change, Refusal, Roadworks }
+import ./report { tells_of_any_cut, tells_where_it_waits }
+import ./roadworks { Change, Roadworks }
 import ./round { round_length }
 import ./score { Scorecard }
 import ./survey { Survey }
 import ./town { differs }
 import ./towns { TownNumber }
-
-pub const welcome = """
-  NO LEFT TURN TOWN
-
-  The van goes straight or turns right. It can't turn left, and it can't reverse.
-  It serves a door only by passing with that door on its right, and then getting
-  home, with the depot on its right too. Change a few streets so that it can
-  serve every door. For a perfect repair, also leave it nowhere to get trapped.
-  """
 
 pub type Game {
   number: TownNumber,
@@ -137,33 +128,8 @@ pub fn Game.play(edit self, order: Command) -> List<Text> {
     :next_town => @move_on()
     :town(number) => @move_to(number)
     :help => [command.help]
-    :quit => ["The van goes back in its shed. Goodbye."]
+    :quit => [report.goodbye]
   }
-}
-
-// Whether the last line says where the van is if it has made a move, and otherwise doesn't.
-spec fn tells_where_it_waits(lines: [Text], trip: TestDrive) -> Bool {
-  van = trip.van()
-  lines.size > 0
-    and if trip.route.size > 1 {
-      lines[lines.size - 1]
-        == "The test drive waits at {van.to.name()}, facing {van.heading().name}."
-    } else {
-      not lines[lines.size - 1].starts_with("The test drive")
-    }
-}
-
-// Whether the last line, apart from any on where the van waits, tells of this cut, or else of none.
-spec fn tells_of_any_cut(lines: [Text], trip: TestDrive, cut_at: Stretch?) -> Bool {
-  at = lines.size - if trip.route.size > 1 { 2 } else { 1 }
-  closed = cut_at else return at < 0 or not lines[at].starts_with("The van had driven")
-  at >= 0
-    and if trip.route.size > 1 {
-      lines[at]
-        == "The van had driven {closed.name()}, so its drive is cut back to just before that."
-    } else {
-      lines[at] == "The van had driven {closed.name()}, so it's back at the depot."
-    }
 }
 
 // `cut_at` is given by a change or an undo that has just cut the test drive back.
@@ -171,19 +137,8 @@ pub fn Game.overview(self, cut_at: Stretch? = none) -> List<Text> {
   claim tells_where_it_waits(result, @trip)
   claim tells_of_any_cut(result, @trip, cut_at)
 
-  (used, allowed) = (@works.used(), @works.puzzle.allowance)
-  var lines: List<Text> = ["Town {@number}", ""]
-  lines += @draw(arrows: [])
-  lines += [map.key, ""]
-  lines.push(
-    "Allowance: open {allowed.openings} ({used.openings} used), "
-      + "close {allowed.closures} ({used.closures} used)."
-  )
-  lines.push("Par: {@repairs.par} stretches.")
-  lines += report.verdict(@repairs, Survey(@works.town))
-  if cut_at is some(closed) { lines.push(report.cut_back(@trip, closed)) }
-  if @trip.is_under_way() { lines.push(report.waiting_place(@trip)) }
-  lines
+  lines = report.overview(@number, @draw(arrows: []), @works, @repairs)
+  report.with_drive(lines, @trip, cut_at)
 }
 
 fn Game.draw(self, arrows: [Lane]) -> List<Text> {
@@ -202,9 +157,7 @@ fn Game.traps(self) -> List<Text> {
   claim tells_where_it_waits(result, @trip)
 
   survey = Survey(@works.town)
-  var lines = @draw(arrows: survey.trapped_lanes()) + report.traps(survey)
-  if @trip.is_under_way() { lines.push(report.waiting_place(@trip)) }
-  lines
+  report.with_drive(@draw(arrows: survey.trapped_lanes()) + report.traps(survey), @trip)
 }
 
 // Whether the route, from this position on, makes the moves in order, and stops only at one that no
@@ -239,7 +192,7 @@ fn Game.steer(edit self, moves: [Move]) -> List<Text> {
     invariant (old @trip).route.is_prefix_of(@trip.route) and @trip.route.size == start + index
 
     if not @trip.steer(move) {
-      problem.push("It stopped at move {index + 1}, since no open street goes {move.name} here.")
+      problem.push(report.blocked(move, number: index + 1))
       break
     }
   }
@@ -252,7 +205,7 @@ fn Game.hint(edit self) -> Text {
   claim result.starts_with("Your openings will do")
     == (has_finish(@works.puzzle, @works.town) and not @works.town.is_perfect())
 
-  step = hints.step_to_perfect(@works, @repairs) else return "There's nothing left to mend."
+  step = hints.step_to_perfect(@works, @repairs) else return report.nothing_to_mend
   @score.note_hint(@number)
   report.hint(@works, step)
 }
@@ -260,13 +213,13 @@ fn Game.hint(edit self) -> Text {
 fn Game.par_hint(edit self) -> Text {
   claim (result == "You're at par already.") == @repairs.is_at_par(@works.town)
 
-  step = hints.step_to_par(@works, @repairs) else return "You're at par already."
+  step = hints.step_to_par(@works, @repairs) else return report.already_at_par
   @score.note_hint(@number)
   report.hint(@works, step)
 }
 
 fn Game.change(edit self, change: Change) -> List<Text> {
-  @works.apply(change) catch refusal { return [refusal_message(change, refusal)] }
+  @works.apply(change) catch reason { return [report.refusal(change, reason)] }
   cut_at = @trip.adapt_to(@works.town)
   @record_result()
   @overview(cut_at)
@@ -304,21 +257,9 @@ fn Game.record_result(edit self) {
 }
 
 fn Game.undo(edit self) -> List<Text> {
-  if not @works.undo() { return ["There's nothing to undo."] }
+  if not @works.undo() { return [report.nothing_to_undo] }
   cut_at = @trip.adapt_to(@works.town)
   @overview(cut_at)
-}
-
-fn refusal_message(change: Change, refusal: Refusal) -> Text {
-  name = change.stretch.name()
-  match (refusal, change.work) {
-    (:outside_town, _) => "{name} is outside the town."
-    (:already_so, :open) => "{name} is already open."
-    (:already_so, :close) => "{name} is already closed."
-    (:depot_street, _) => "{name} has to stay open, since the van parks there."
-    (:over_allowance, :open) => "You have no openings left. Put one back, or undo."
-    (:over_allowance, :close) => "You have no closures left. Put one back, or undo."
-  }
 }
 
 fn Game.restart(edit self) -> List<Text> {
@@ -328,7 +269,7 @@ fn Game.restart(edit self) -> List<Text> {
 }
 
 fn Game.move_on(edit self) -> List<Text> {
-  if @number == Int.max_value() { return ["This is the last town."] }
+  if @number == Int.max_value() { return [report.last_town] }
   @move_to(@number + 1)
 }
 

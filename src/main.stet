@@ -3,6 +3,7 @@ import cli
 import io
 import ./command
 import ./game { Game }
+import ./report
 import ./towns { TownNumber }
 
 // A maze repair puzzle for a delivery van that can't turn left.
@@ -20,7 +21,7 @@ fn main() -> u8 {
 
 fn play(first_town: TownNumber) {
   var session = Game(first_town), input = io.stdin()
-  print([game.welcome, "", command.help])
+  print([report.welcome, "", command.help])
   print(session.overview())
 
   while input.read_line() is some(line) {

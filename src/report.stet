@@ -1,17 +1,56 @@
-// Puts the findings of a survey or a test drive into words.
+// Puts the game's answers into words.
 import unicode
 import ./directions { describe_route, door_list }
 import ./drive { TestDrive }
 import ./finish { has_finish }
-import ./grid { Lane, Stretch }
+import ./grid { Lane, Move, Stretch }
 import ./repairs { Repairs }
 import ./hints { Step }
+import ./map
 import ./puzzle { is_within }
 import ./reach { Reach }
-import ./roadworks { Roadworks }
+import ./roadworks { Change, Refusal, Roadworks }
 import ./round { delivery_round, round_length }
 import ./streets { Streets }
 import ./survey { Survey, Trap, no_traps_means_a_way_home }
+import ./towns { TownNumber }
+
+pub const welcome = """
+  NO LEFT TURN TOWN
+
+  The van goes straight or turns right. It can't turn left, and it can't reverse.
+  It serves a door only by passing with that door on its right, and then getting
+  home, with the depot on its right too. Change a few streets so that it can
+  serve every door. For a perfect repair, also leave it nowhere to get trapped.
+  """
+
+pub const goodbye = "The van goes back in its shed. Goodbye."
+pub const last_town = "This is the last town."
+pub const nothing_to_undo = "There's nothing to undo."
+pub const nothing_to_mend = "There's nothing left to mend."
+pub const already_at_par = "You're at par already."
+
+// The town's number and map, what's been spent on it, its par and the verdict.
+pub fn overview(
+  number: TownNumber,
+  take drawing: List<Text>,
+  works: Roadworks,
+  repairs: Repairs,
+) -> List<Text> {
+  proved require identical(repairs.puzzle, works.puzzle)
+  claim leaves_out_drive(result)
+
+  (used, allowed) = (works.used(), works.puzzle.allowance)
+  var lines: List<Text> = ["Town {number}", ""]
+  lines += drawing
+  lines += [map.key, ""]
+  lines.push(
+    "Allowance: open {allowed.openings} ({used.openings} used), "
+      + "close {allowed.closures} ({used.closures} used)."
+  )
+  lines.push("Par: {repairs.par} stretches.")
+  lines + verdict(repairs, Survey(works.town))
+}
 
 // The doors that are still waiting or, once there are none, the delivery round.
 pub fn verdict(repairs: Repairs, survey: Survey) -> List<Text> {
@@ -119,6 +158,7 @@ pub fn traps(survey: Survey) -> List<Text> {
 
   // The all-clear is given exactly when the van can get home from wherever it can go.
   claim result.size > 0 and result[0].starts_with("No traps") == survey.town.always_has_way_home()
+  claim leaves_out_drive(result)
 
   proof no_traps_means_a_way_home(survey.town)
   (streets, depot) = (survey.town.streets, survey.town.depot)
@@ -136,6 +176,8 @@ pub fn traps(survey: Survey) -> List<Text> {
 }
 
 fn describe_trap(streets: Streets, trap: Trap) -> Text {
+  claim result.starts_with(" ")
+
   action = match trap.move {
     :straight => "goes straight"
     :right => "turns right"
@@ -184,8 +226,55 @@ pub fn progress(trip: TestDrive) -> List<Text> {
   lines
 }
 
+pub fn blocked(move: Move, number: Int) -> Text {
+  "It stopped at move {number}, since no open street goes {move.name} here."
+}
+
+// Whether the last line says where the van is if it has made a move, and otherwise doesn't.
+pub spec fn tells_where_it_waits(lines: [Text], trip: TestDrive) -> Bool {
+  van = trip.van()
+  lines.size > 0
+    and if trip.route.size > 1 {
+      lines[lines.size - 1]
+        == "The test drive waits at {van.to.name()}, facing {van.heading().name}."
+    } else {
+      not lines[lines.size - 1].starts_with("The test drive")
+    }
+}
+
+// Whether the last line, apart from any on where the van waits, tells of this cut, or else of none.
+pub spec fn tells_of_any_cut(lines: [Text], trip: TestDrive, cut_at: Stretch?) -> Bool {
+  at = lines.size - if trip.route.size > 1 { 2 } else { 1 }
+  closed = cut_at else return at < 0 or not lines[at].starts_with("The van had driven")
+  at >= 0
+    and if trip.route.size > 1 {
+      lines[at]
+        == "The van had driven {closed.name()}, so its drive is cut back to just before that."
+    } else {
+      lines[at] == "The van had driven {closed.name()}, so it's back at the depot."
+    }
+}
+
+// Whether the last line can't be taken for one of those that `with_drive` adds.
+pub spec fn leaves_out_drive(lines: [Text]) -> Bool {
+  lines.size > 0
+    and not lines[lines.size - 1].starts_with("The test drive")
+    and not lines[lines.size - 1].starts_with("The van had driven")
+}
+
+// Ends an answer by telling of any cut that has just been made in the test drive, and then where
+// its next move starts from.
+pub fn with_drive(take lines: List<Text>, trip: TestDrive, cut_at: Stretch? = none) -> List<Text> {
+  proved require leaves_out_drive(lines)
+  claim tells_where_it_waits(result, trip) and tells_of_any_cut(result, trip, cut_at)
+
+  if cut_at is some(closed) { lines.push(cut_back(trip, closed)) }
+  if trip.is_under_way() { lines.push("The test drive waits {place(trip.van())}.") }
+  lines
+}
+
 // What's left of a test drive, now that a stretch on its route has been closed.
-pub fn cut_back(trip: TestDrive, closed: Stretch) -> Text {
+fn cut_back(trip: TestDrive, closed: Stretch) -> Text {
   if trip.is_under_way() {
     "The van had driven {closed.name()}, so its drive is cut back to just before that."
   } else {
@@ -193,10 +282,19 @@ pub fn cut_back(trip: TestDrive, closed: Stretch) -> Text {
   }
 }
 
-// Where the next move of a test drive starts from.
-pub fn waiting_place(trip: TestDrive) -> Text { "The test drive waits {place(trip.van())}." }
-
 fn place(van: Lane) -> Text { "at {van.to.name()}, facing {van.heading().name}" }
+
+pub fn refusal(change: Change, reason: Refusal) -> Text {
+  name = change.stretch.name()
+  match (reason, change.work) {
+    (:outside_town, _) => "{name} is outside the town."
+    (:already_so, :open) => "{name} is already open."
+    (:already_so, :close) => "{name} is already closed."
+    (:depot_street, _) => "{name} has to stay open, since the van parks there."
+    (:over_allowance, :open) => "You have no openings left. Put one back, or undo."
+    (:over_allowance, :close) => "You have no closures left. Put one back, or undo."
+  }
+}
 
 // The change that a hint names is worded so that the player can type it as it's printed.
 pub fn hint(works: Roadworks, step: Step) -> Text {
