@@ -1,12 +1,14 @@
 // A game in progress. Each command is answered with the lines to print, which report.stet words.
+part game_rules
+
 import ./command { Command }
 import ./drive { TestDrive }
 import ./finish { has_finish }
 import ./grid { Lane, Move, Stretch, is_move }
 import ./hints
 import ./map { Marks }
-import ./repairs { Repairs }
 import ./puzzle { Puzzle }
+import ./repairs { Repairs }
 import ./report { tells_of_any_cut, tells_where_it_waits }
 import ./roadworks { Change, Roadworks }
 import ./round { round_length }
@@ -40,78 +42,16 @@ fn Game.of_puzzle(number: TownNumber, puzzle: Puzzle, take score: Scorecard) -> 
   }
 }
 
+// The rules that these claims name are in game_rules.stet.
 pub fn Game.play(edit self, order: Command) -> List<Text> {
-  // Looking, asking and driving are free.
-  claim if order is :map
-      | :check
-      | :traps
-      | :drive(_)
-      | :steer(_)
-      | :hint
-      | :hint_par
-      | :score
-      | :help
-      | :quit {
-    identical(@works, old @works)
-  }
-
-  // A change is made unless there's a reason to refuse it.
-  claim if order is :change(change) {
-    if (old @works).objection(change) is none {
-      every stretch: Stretch {
-        differs(@works.town, (old @works).town, stretch) == (stretch == change.stretch)
-      }
-    } else {
-      identical(self, old self)
-    }
-  }
-
-  claim if order is :drive(moves) { obeys(@trip, 1, moves) }
-  claim if order is :steer(moves) {
-    (old @trip).route.is_prefix_of(@trip.route) and obeys(@trip, (old @trip).route.size, moves)
-  }
-
-  // Looking and asking leave the test drive alone. A change or an undo keeps all that's still open.
-  claim if order is :map | :check | :traps | :hint | :hint_par | :score | :help {
-    identical(@trip, old @trip)
-  }
-
-  claim if order is :change(_) | :undo { @trip.is_what_remains_of(old @trip) }
-
-  // Opening a stretch, even by an undo, never moves the van or loses any of the drive.
-  claim if order is :change(change) and change.work is :open { @trip.route == (old @trip).route }
-  claim if order is :undo and (old @works).town.is_part_of(@works.town) {
-    @trip.route == (old @trip).route
-  }
-
-  // The player is told the very place that `:steer` goes on from.
-  claim if order is :map | :traps { tells_where_it_waits(result, @trip) }
-  claim if order is :change(change) and (old @works).objection(change) is none {
-    tells_where_it_waits(result, @trip)
-  }
-
-  claim if order is :undo and not identical(self, old self) { tells_where_it_waits(result, @trip) }
-
-  // The player is told of a cut if, and only if, there was one. A refusal cuts nothing.
-  claim if order is :map { tells_of_any_cut(result, @trip, none) }
-  claim if order is :change(change) and (old @works).objection(change) is none {
-    tells_of_any_cut(result, @trip, @trip.first_lost(old @trip))
-  }
-
-  claim if order is :undo and not identical(self, old self) {
-    tells_of_any_cut(result, @trip, @trip.first_lost(old @trip))
-  }
+  claim @changes_streets_as_told(old self, order)
+  claim @drives_as_told(old self, order)
+  claim @keeps_the_drive(old self, order)
+  claim @tells_of_the_drive(old self, order, result)
+  claim @keeps_the_score(old self, order)
 
   // Every map is drawn by the one function that's held to putting the van in the right place.
   claim never uses map.draw except [Game.draw]
-
-  // Nothing that the player types makes a kept result worse, or erases the fact of a hint.
-  claim @score.is_no_worse_than(old @score)
-  claim every number in (old @score).hinted { @score.hinted.has(number) }
-
-  // Only a change earns a result, and it counts at once.
-  claim order is :change(_) or identical(@score.best, (old @score).best)
-  claim if order is :change(change) and (old @works).objection(change) is none { @is_credited() }
 
   match order {
     :change(change) => @change(change)
@@ -134,8 +74,7 @@ pub fn Game.play(edit self, order: Command) -> List<Text> {
 
 // `cut_at` is given by a change or an undo that has just cut the test drive back.
 pub fn Game.overview(self, cut_at: Stretch? = none) -> List<Text> {
-  claim tells_where_it_waits(result, @trip)
-  claim tells_of_any_cut(result, @trip, cut_at)
+  claim tells_where_it_waits(result, @trip) and tells_of_any_cut(result, @trip, cut_at)
 
   lines = report.overview(@number, @draw(arrows: []), @works, @repairs)
   report.with_drive(lines, @trip, cut_at)
@@ -154,22 +93,10 @@ fn Game.check(self) -> List<Text> {
 }
 
 fn Game.traps(self) -> List<Text> {
-  claim tells_where_it_waits(result, @trip)
+  claim tells_where_it_waits(result, @trip) and tells_of_any_cut(result, @trip, none)
 
   survey = Survey(@works.town)
   report.with_drive(@draw(arrows: survey.trapped_lanes()) + report.traps(survey), @trip)
-}
-
-// Whether the route, from this position on, makes the moves in order, and stops only at one that no
-// open street allows.
-spec fn obeys(trip: TestDrive, start: Int, moves: [Move]) -> Bool {
-  made = trip.route.size - start
-  start >= 1
-    and 0 <= made <= moves.size
-    and (every i in 0..made {
-      is_move(trip.route[start + i - 1], moves[i], trip.route[start + i])
-    })
-    and (made == moves.size or not trip.town.streets.can_make(trip.van(), moves[made]))
 }
 
 fn Game.start_drive(edit self, moves: [Move]) -> List<Text> {
@@ -223,19 +150,6 @@ fn Game.change(edit self, change: Change) -> List<Text> {
   cut_at = @trip.adapt_to(@works.town)
   @record_result()
   @overview(cut_at)
-}
-
-spec fn Game.stars(self) -> Int {
-  if @repairs.is_at_par(@works.town) { 3 } else if @works.town.is_perfect() { 2 } else { 1 }
-}
-
-// Whether the kept result is at least as good as the town as it stands.
-spec fn Game.is_credited(self) -> Bool {
-  every round: Size {
-    if @works.town.works() and @works.town.has_round_within(round) {
-      @score.has_reached(@number, @stars(), round)
-    }
-  }
 }
 
 // Only a change can reach a new result, since an undo goes back to one that was reached before.

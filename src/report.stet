@@ -4,11 +4,11 @@ import ./directions { describe_route, door_list }
 import ./drive { TestDrive }
 import ./finish { has_finish }
 import ./grid { Lane, Move, Stretch }
-import ./repairs { Repairs }
 import ./hints { Step }
 import ./map
 import ./puzzle { is_within }
 import ./reach { Reach }
+import ./repairs { Repairs }
 import ./roadworks { Change, Refusal, Roadworks }
 import ./round { delivery_round, round_length }
 import ./streets { Streets }
