@@ -7,7 +7,8 @@ import ./streets { Journey, Streets, route_connects }
 // Whether a search follows the van away from its origin, or traces it back from there.
 pub type Direction = outbound | inbound
 
-// How a lane was found: `via` is its neighbor on a shortest route to or from the origin.
+// How a lane was found: `via` is its neighbor on a shortest route to or from the origin. The
+// game prints no such route, but the proofs use it to show that there is one.
 data Visit { distance: Size, via: Lane }
 
 pub type Reach {
@@ -116,25 +117,4 @@ pub fn Reach.lanes(self) -> List<Lane> {
   claim every lane: Lane { result.has(lane) == @has(lane) }
 
   @visits.keys()
-}
-
-// A shortest route between the origin and this lane, in the order that the van drives it.
-pub fn Reach.route(self, lane: Lane) -> List<Lane> {
-  require @has(lane)
-  claim terminates
-  claim if @direction is :outbound { @streets.is_route_between(result, @origin, lane) }
-  claim if @direction is :inbound { @streets.is_route_between(result, lane, @origin) }
-
-  var chain: List<Lane> = [lane], last = lane
-  while last != @origin {
-    invariant chain.size > 0 and chain[0] == lane and chain[chain.size - 1] == last
-    invariant every i in 1..chain.size { links(@streets, @direction, chain[i], chain[i - 1]) }
-    decreases @visits[last].distance
-
-    last = @visits[last].via
-    chain.push(last)
-  }
-
-  if @direction is :outbound { chain.reverse() }
-  chain
 }
