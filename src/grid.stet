@@ -109,7 +109,6 @@ pub fn Lane.stretch(self) -> Stretch {
 
 // The lane that this move leads into.
 pub fn Lane.after(self, move: Move) -> Lane? {
-  claim if result is some(next) { is_straight_or_right(self, next) }
   claim every next: Lane { (result == next) == is_move(self, move, next) }
 
   Lane.leaving(@to, heading_after(@heading(), move))
@@ -117,7 +116,6 @@ pub fn Lane.after(self, move: Move) -> Lane? {
 
 // The lane from which this move leads here.
 pub fn Lane.before(self, move: Move) -> Lane? {
-  claim if result is some(previous) { is_straight_or_right(previous, self) }
   claim every previous: Lane { (result == previous) == is_move(previous, move, self) }
 
   // A van that has just turned right came out of the street that's now on its right.

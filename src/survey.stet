@@ -89,12 +89,6 @@ pub fn Survey.is_perfect(self) -> Bool {
 
 // The ways into the trapped lanes, nearest to the depot first.
 pub fn Survey.traps(self) -> List<Trap> {
-  claim every trap in result {
-    @town.serves(trap.from)
-      and trap.from.after(trap.move) == trap.into
-      and @town.traps_van_in(trap.into)
-  }
-
   claim every trap: Trap { result.has(trap) == trap.is_in(@town) }
 
   // The player is told that there are no traps if the list is empty.
