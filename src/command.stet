@@ -70,15 +70,21 @@ pub fn parse(line: [u8]) -> Command {
   }
 }
 
-// Accepts "B2 C2", and "B2-C2", which is how stretches are printed. So that a hint can be typed as
-// it's printed, "again" may follow, and the last word may end with a full stop.
+// Accepts "B2 C2", and "B2-C2", which is how stretches are printed.
 fn parse_stretch(words: [Str]) -> Stretch {
-  if words.last() == "." { fail Mistake.bad_stretch }
-  spaced = words.join(" ").trim_suffix(".").trim_suffix(" again").replace("-", " ")
+  spaced = without_hint_ending(words.join(" ")).replace("-", " ")
   junctions = spaced.words().map(name => Junction.parse(name))
   [some(from), some(to)] = junctions else fail Mistake.bad_stretch
   lane = Lane.between(from, to) else fail Mistake.bad_stretch
   lane.stretch()
+}
+
+// So that a hint can be typed as it's printed, "again" may follow the stretch, and the last word
+// may end with a full stop. No hint has a full stop that stands alone, so that's left in to be
+// refused.
+fn without_hint_ending(text: Str) -> Str {
+  sentence = if text.ends_with(" .") { text } else { text.trim_suffix(".") }
+  sentence.trim_suffix(" again")
 }
 
 fn parse_town(words: [Str]) -> TownNumber {
