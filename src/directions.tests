@@ -1,10 +1,10 @@
-import ./sketch { hamlet, route, stretch }
+import ./sketch { route, stretch, toy_town }
 
 expect door_list([2]) == "door 2"
 expect door_list([3, 1, 2]) == "doors 3, 1 and 2"
 
 test "each straight run is a line, and each door is called at once" {
-  town = hamlet().changed([stretch("B2 C2")])
+  town = toy_town().changed([stretch("B2 C2")])
   expect describe_route(town, route("A1 B1 B2 A2 A1 B1 C1 C2 B2 A2 A1 B1")) == [
     "   1. Leave the depot and go east to B1.",
     "   2. Turn right at B1 and go south to B2.",

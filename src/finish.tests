@@ -1,13 +1,10 @@
-import ./puzzle { Allowance }
 import ./repairs { Repairs }
-import ./sketch { hamlet, stretch }
+import ./sketch { stretch, toy_puzzle }
 
-// The closures of each finish, once these comma-separated stretches of the hamlet are changed.
+// The closures of each finish, once these comma-separated stretches of the toy town are changed.
 fn closures_after(changes: Str, allowed: Size) -> List<Text> {
-  allowance = Allowance { openings: 1, closures: allowed }
-  puzzle = Puzzle.checked(hamlet(), allowance, [stretch("B2 C2"), stretch("C2 C3")])
-    else panic("not a repair")
-  town = hamlet().changed(changes.split(',').map(names => stretch(names)))
+  puzzle = toy_puzzle(closures: allowed)
+  town = puzzle.town.changed(changes.split(',').map(names => stretch(names)))
   Repairs(puzzle)
     .finishes(town)
     .map(goal => {

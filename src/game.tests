@@ -1,8 +1,8 @@
-import ./sketch { hamlet_puzzle }
+import ./sketch { toy_puzzle }
 
-// Plays the commands in the sketched hamlet, and returns the answer to the last.
+// Plays the commands in the toy town, and returns the answer to the last.
 fn answer(commands: Str) -> Text {
-  var game = Game.of_puzzle(1, hamlet_puzzle(), Scorecard()), last = ""
+  var game = Game.of_puzzle(1, toy_puzzle(), Scorecard()), last = ""
   for line in commands.split(';') { last = game.play(command.parse(line)).join("\n") }
   last
 }

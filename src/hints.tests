@@ -1,8 +1,8 @@
 import ./roadworks { Work }
-import ./sketch { hamlet_puzzle }
+import ./sketch { toy_puzzle }
 
 test "whatever the player has done, the steps to the repair are all accepted" (picks: List<u8>) {
-  var works = Roadworks(hamlet_puzzle())
+  var works = Roadworks(toy_puzzle())
   stretches = works.town.streets.stretches()
   for pick in picks {
     part = stretches[Int(pick) % stretches.size]

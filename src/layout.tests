@@ -1,4 +1,4 @@
-import ./sketch { hamlet, stretch }
+import ./sketch { stretch, toy_town }
 
-expect cut_off_junctions(hamlet()) == 1
-expect cut_off_junctions(hamlet().changed([stretch("B1 C1")])) == 4
+expect cut_off_junctions(toy_town()) == 1
+expect cut_off_junctions(toy_town().changed([stretch("B1 C1")])) == 4

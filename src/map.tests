@@ -1,8 +1,8 @@
-import ./sketch { hamlet, route, streets_of, stretch }
+import ./sketch { route, streets_of, stretch, toy_town }
 
 test "a map shows the streets, the buildings, the van, the changes and the arrows" {
   changes: List<Stretch> = [stretch("B2 C2"), stretch("C2 C3")]
-  town = hamlet().changed(changes)
+  town = toy_town().changed(changes)
   marks = Marks { van: town.depot, changes, arrows: route("B1 C1 C2 B2") + route("A3 A2") }
   expect draw(town, marks) == [
     "    A       B       C",

@@ -1,5 +1,5 @@
-import ./puzzle { Allowance, cost }
-import ./sketch { hamlet, stretch }
+import ./puzzle { cost }
+import ./sketch { toy_puzzle }
 import ./towns
 
 // Adds the perfect repairs that change any of these stretches, skipping nothing that's allowed.
@@ -27,8 +27,5 @@ test "par and its repairs are those that trying every repair finds" {
 }
 
 test "a repair at par may have needless openings and closures" {
-  allowance = Allowance { openings: each(1, 2, 4), closures: each(1, 2, 8) }
-  puzzle = Puzzle.checked(hamlet(), allowance, [stretch("B2 C2"), stretch("C2 C3")])
-    else panic("not a repair")
-  expect_true_par(puzzle)
+  expect_true_par(toy_puzzle(openings: each(1, 2, 4), closures: each(1, 2, 8)))
 }

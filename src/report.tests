@@ -1,27 +1,26 @@
-import ./sketch { hamlet, hamlet_puzzle, lane, streets_of, stretch }
+import ./sketch { lane, streets_of, stretch, toy_puzzle, toy_town }
 import ./town { Town }
 
-fn hamlet_repairs() -> Repairs { Repairs(hamlet_puzzle()) }
+fn toy_repairs() -> Repairs { Repairs(toy_puzzle()) }
 
 test "the round is printed only when every door is served" {
-  expect verdict(hamlet_repairs(), Survey(hamlet())) == ["Not served: door 2."]
+  expect verdict(toy_repairs(), Survey(toy_town())) == ["Not served: door 2."]
 
-  working = verdict(hamlet_repairs(), Survey(hamlet().changed([stretch("B2 C2")])))
+  working = verdict(toy_repairs(), Survey(toy_town().changed([stretch("B2 C2")])))
   expect working[0] == "Every door is served. The town works! The round is 6 stretches long:"
   expect working[working.size - 2].ends_with("go east to the depot.")
   expect working[working.size - 1].starts_with("A careless driver")
 }
 
 test "a repair is perfect only if it leaves no trap and serves every door" {
-  perfect =
-    verdict(hamlet_repairs(), Survey(hamlet().changed([stretch("B2 C2"), stretch("C2 C3")])))
+  perfect = verdict(toy_repairs(), Survey(toy_town().changed([stretch("B2 C2"), stretch("C2 C3")])))
   expect perfect[perfect.size - 1].starts_with("A perfect repair")
-  expect verdict(hamlet_repairs(), Survey(hamlet().changed([stretch("B1 C1")])))
+  expect verdict(toy_repairs(), Survey(toy_town().changed([stretch("B1 C1")])))
     == ["Not served: door 2."]
 }
 
 test "each door is checked from both headings" {
-  expect door_table(Survey(hamlet())).lines() == [
+  expect door_table(Survey(toy_town())).lines() == [
     "Door  Street  With the door on the right  With it on the left       Served",
     "1     A2-B2   west: there and home        east: cut off both ways   yes",
     "2     C1-C2   south: no way home          north: cut off both ways  NO",
@@ -29,9 +28,9 @@ test "each door is checked from both headings" {
 }
 
 test "a trap is named by its fatal move, and where that ends" {
-  expect traps(Survey(hamlet()))[1..]
+  expect traps(Survey(toy_town()))[1..]
     == ["  goes straight at B1, coming from A1: it can get stuck at C3, facing south"]
-  expect traps(Survey(hamlet().changed([stretch("B1 C1")])))
+  expect traps(Survey(toy_town().changed([stretch("B1 C1")])))
     == ["No traps: wherever the van can go, it can get home."]
 }
 
@@ -44,6 +43,6 @@ test "a loop whose only way out is a left turn is a trap" {
 }
 
 test "a van that can't leave its own street isn't called safe" {
-  expect traps(Survey(hamlet().changed([stretch("B1 C1"), stretch("B1 B2")])))
+  expect traps(Survey(toy_town().changed([stretch("B1 C1"), stretch("B1 B2")])))
     == ["The van is stuck at B1 as soon as it leaves the depot."]
 }

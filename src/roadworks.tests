@@ -1,9 +1,9 @@
-import ./sketch { hamlet_puzzle, stretch }
+import ./sketch { stretch, toy_puzzle }
 
 fn change(work: Work, names: Str) -> Change { Change { work, stretch: stretch(names) } }
 
 test "each refusal has its reason" {
-  var works = Roadworks(hamlet_puzzle())
+  var works = Roadworks(toy_puzzle())
   expect works.apply(change(:open, "C1 D1")) fails :outside_town
   expect works.apply(change(:open, "B1 C1")) fails :already_so
   expect works.apply(change(:close, "B2 B3")) fails :already_so
@@ -16,7 +16,7 @@ test "each refusal has its reason" {
 }
 
 test "putting a stretch back refunds the change" {
-  var works = Roadworks(hamlet_puzzle())
+  var works = Roadworks(toy_puzzle())
   works.apply(change(:close, "A2 A3"))
   works.apply(change(:open, "B2 B3"))
   works.apply(change(:close, "B2 B3"))
@@ -24,7 +24,7 @@ test "putting a stretch back refunds the change" {
 }
 
 test "undo takes back one change at a time" {
-  var works = Roadworks(hamlet_puzzle())
+  var works = Roadworks(toy_puzzle())
   works.apply(change(:open, "B2 B3"))
   works.apply(change(:close, "A2 A3"))
   expect works.undo()

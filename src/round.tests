@@ -1,10 +1,10 @@
-import ./sketch { hamlet, lane, route, stretch }
+import ./sketch { lane, route, stretch, toy_town }
 import ./streets { Streets }
 
-expect delivery_round(hamlet()) is none
+expect delivery_round(toy_town()) is none
 
 test "of two shortest rounds, the one that goes straight is chosen, and it may pass the depot" {
-  repaired = hamlet().changed([stretch("B2 C2")])
+  repaired = toy_town().changed([stretch("B2 C2")])
   town = Town { ..repaired, doors: [lane("C1 C2"), lane("B1 B2")] }
   expect delivery_round(town) == route("A1 B1 C1 C2 B2 A2 A1 B1 B2 A2 A1 B1")
 }

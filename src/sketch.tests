@@ -26,6 +26,8 @@ pub fn streets_of(columns: Extent, rows: Extent, roads: Str) -> Streets {
   built
 }
 
+// This is smaller than any numbered town, so that its answers can be worked out by hand.
+//
 // The van circles the first block. Door 1 is on its way, and door 2 is down a dead end. Opening
 // B2-C2 serves both, and then closing C2-C3 leaves no trap.
 //
@@ -35,7 +37,7 @@ pub fn streets_of(columns: Extent, rows: Extent, roads: Str) -> Streets {
 //   A2 -- B2    C2
 //   |           |
 //   A3    B3    C3
-pub fn hamlet() -> Town {
+pub fn toy_town() -> Town {
   Town {
     streets: streets_of(3, 3, "A1 B1 B2 A2 A1, B1 C1 C2 C3, A2 A3"),
     depot: lane("A1 B1"),
@@ -43,8 +45,7 @@ pub fn hamlet() -> Town {
   }
 }
 
-pub fn hamlet_puzzle() -> Puzzle {
+pub fn toy_puzzle(openings: Size = 1, closures: Size = 1) -> Puzzle {
   repair = [stretch("B2 C2"), stretch("C2 C3")]
-  Puzzle.checked(hamlet(), Allowance { openings: 1, closures: 1 }, repair)
-    else panic("not a repair")
+  Puzzle.checked(toy_town(), Allowance { openings, closures }, repair) else panic("not a repair")
 }

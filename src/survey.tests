@@ -1,24 +1,24 @@
 import random
-import ./sketch { hamlet, lane, route, stretch }
+import ./sketch { lane, route, stretch, toy_town }
 import ./streets { Streets }
 
 test "a door isn't served if the van can't get home from it" {
-  survey = Survey(hamlet())
+  survey = Survey(toy_town())
   expect survey.can_reach(lane("C1 C2")) and not survey.serves(lane("C1 C2"))
   expect not survey.serves_every_door()
-  expect Survey(hamlet().changed([stretch("B2 C2")])).serves_every_door()
+  expect Survey(toy_town().changed([stretch("B2 C2")])).serves_every_door()
 }
 
 test "a door isn't served by passing it on the left" {
-  survey = Survey(hamlet())
+  survey = Survey(toy_town())
   expect survey.serves(lane("B2 A2")) and not survey.serves(lane("A2 B2"))
 }
 
 test "a dead end is a trap only if the van can get into it" {
-  survey = Survey(hamlet())
+  survey = Survey(toy_town())
   expect survey.trapped_lanes() == route("B1 C1 C2 C3")
   expect survey.traps() == [Trap { from: lane("A1 B1"), move: :straight, into: lane("B1 C1") }]
-  expect Survey(hamlet().changed([stretch("B2 C2"), stretch("C2 C3")])).traps().is_empty()
+  expect Survey(toy_town().changed([stretch("B2 C2"), stretch("C2 C3")])).traps().is_empty()
 }
 
 // With rows counted downward, a left turn has a negative cross product.
