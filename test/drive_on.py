@@ -10,8 +10,9 @@ import sys
 from itertools import takewhile
 
 sys.dont_write_bytecode = True
-from play import Town, after, follow_directions, in_each_town, judge_traps, lane_name, launch, opposite
-from play import steer_at_random, waiting_line
+from judges import follow_directions, judge_traps, steer_at_random, waiting_line
+from model import Town, after, lane_name, opposite
+from session import in_each_town, launch
 
 
 def cut_line(driven, kept):

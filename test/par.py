@@ -12,7 +12,9 @@ from functools import cache
 from itertools import combinations
 
 sys.dont_write_bytecode = True
-from play import Town, after, finishes, follow_directions, in_each_town, lane_name, launch, opposite, survey
+from judges import follow_directions
+from model import Town, after, finishes, lane_name, opposite, survey
+from session import in_each_town, launch
 
 
 @cache

@@ -8,18 +8,16 @@ arguments it plays towns 1 to 30 and the last one. With FIRST and LAST it plays 
 
 towns.txt records those towns, since a number has to give the same town in every version.
 """
-import os
 import random
 import re
-import signal
-import subprocess
 import sys
-from functools import cache
-from itertools import combinations
 from pathlib import Path
 
-STEPS = {"north": (0, -1), "east": (1, 0), "south": (0, 1), "west": (-1, 0)}
-RIGHT_OF = {"north": "east", "east": "south", "south": "west", "west": "north"}
+sys.dont_write_bytecode = True
+from judges import follow_directions, judge_traps, judge_van, steer_at_random, waiting_line
+from model import Town, ahead, finishes, lane_name, name_of, opposite, survey
+from session import in_each_town, launch
+
 OUTCOMES = {
     (True, True): "there and home",
     (True, False): "no way home",
@@ -28,190 +26,15 @@ OUTCOMES = {
 }
 CARELESS = "A careless driver could still be trapped. Type traps to see where, or next."
 TRAPS_REMAIN = "Traps remain. A perfect repair needs other openings. Try some, or type next."
-STUCK = "Change the streets to drive on, or type drive to start again."
 LAST_TOWN = 2**63 - 1
 USUAL_TOWNS = [*range(1, 31), LAST_TOWN]
 RECORDED = dict(line.split(": ") for line in Path(__file__).with_name("towns.txt").read_text().splitlines())
-
-
-def ahead(junction, heading):
-    return (junction[0] + STEPS[heading][0], junction[1] + STEPS[heading][1])
-
-
-@cache
-def after(lane, move):
-    return (ahead(*lane), lane[1] if move == "s" else RIGHT_OF[lane[1]])
-
-
-@cache
-def opposite(lane):
-    return (ahead(*lane), RIGHT_OF[RIGHT_OF[lane[1]]])
-
-
-def junction_named(name):
-    return (ord(name[0]) - ord("A"), int(name[1:]) - 1)
-
-
-def name_of(junction):
-    return f"{chr(ord('A') + junction[0])}{junction[1] + 1}"
-
-
-def lane_name(lane):
-    return f"{name_of(lane[0])}-{name_of(ahead(*lane))}"
-
-
-class Town:
-    """A town as its map shows it. A lane is a junction and the heading that leaves it."""
-
-    def __init__(self, printed):
-        lines = printed.splitlines()
-        top = next(i for i, line in enumerate(lines) if line.startswith("    A "))
-        picture = [line.ljust(100) for line in lines[top:]]
-        rows = sum(bool(re.match(r" \d  ", line)) for line in picture)
-        junctions = {(x, y) for x in range(len(picture[0].split())) for y in range(rows)}
-
-        self.stretches, self.lanes, self.arrows, self.vans, self.doors = [], set(), set(), [], {}
-        for start in sorted(junctions):
-            for heading, (dx, dy) in STEPS.items():
-                if ahead(start, heading) not in junctions:
-                    continue
-                if heading in ("east", "south"):
-                    self.stretches.append((start, heading))
-                x, y = 4 + 8 * start[0] + 4 * dx, 1 + 4 * start[1] + 2 * dy
-                if picture[y][x] in "─│═║":
-                    self.lanes.add((start, heading))
-                if picture[y + dy][x + 2 * dx] in "^>v<":
-                    self.arrows.add((start, heading))
-                if picture[y + dy][x + 2 * dx] in "▲►▼◄":
-                    self.vans.append((start, heading))
-                side_x, side_y = STEPS[RIGHT_OF[heading]]
-                building = picture[y + side_y][x + 2 * side_x]
-                if building != " ":
-                    self.doors[building] = (start, heading)
-
-        self.open = frozenset(self.lanes.intersection(self.stretches))
-        self.next_lanes = {lane: {after(lane, "s"), after(lane, "r")} & self.lanes for lane in self.lanes}
-        self.depot = self.doors.pop("@")
-        self.reached = reached = self.reached_from(self.depot)
-        self.trapped = {lane for lane in reached if self.depot not in self.reached_from(lane)}
-        self.waiting = sorted(n for n, door in self.doors.items() if door not in reached - self.trapped)
-
-    def reached_from(self, first):
-        found, waiting = {first}, [first]
-        while waiting:
-            onward = self.next_lanes[waiting.pop()]
-            waiting += onward - found
-            found |= onward
-        return found
-
-    def summary(self):
-        doors = " ".join(lane_name(door) for _, door in sorted(self.doors.items()))
-        closed = " ".join(lane_name(stretch) for stretch in self.stretches if stretch not in self.open)
-        corner = name_of(ahead(*self.stretches[-1]))
-        return f"A1 to {corner}, depot {lane_name(self.depot)}, doors {doors}, closed {closed}"
-
-
-def survey(start, open_stretches):
-    """Returns whether the town would work with just these stretches open, and whether it would be perfect."""
-    lanes = open_stretches | {opposite(stretch) for stretch in open_stretches}
-    came_from, reached = {start.depot: []}, [start.depot]
-    for lane in reached:
-        for onward in {after(lane, "s"), after(lane, "r")} & lanes:
-            if onward not in came_from:
-                reached.append(onward)
-            came_from.setdefault(onward, []).append(lane)
-
-    served, waiting = set(), [start.depot]
-    while waiting:
-        if (lane := waiting.pop()) not in served:
-            served.add(lane)
-            waiting += came_from[lane]
-
-    works = served.issuperset(start.doors.values())
-    return works, works and served.issuperset(reached)
-
-
-@cache
-def finishes(start, opened, closures):
-    """Returns the open stretches of each perfect repair that has just these openings."""
-    widest = start.open | opened
-    if not survey(start, widest)[0]:
-        return []
-    closable = start.open - {start.depot, opposite(start.depot)}
-    repairs = [widest - set(closed) for count in range(closures + 1) for closed in combinations(closable, count)]
-    return [repair for repair in repairs if survey(start, repair)[1]]
-
-
-def follow_directions(town, printed):
-    """Returns the lanes that a driver would take by obeying the numbered lines."""
-    legs = re.findall(r"\d+\. (?:Leave the depot|Turn right at (\w+)) and go (\w+) to (the depot|\w+)(.*)", printed)
-    at, heading = town.depot
-    driven, called = [], []
-    for turn_at, new_heading, goal, calls in legs:
-        if driven:
-            assert junction_named(turn_at) == at and new_heading == RIGHT_OF[heading]
-        else:
-            assert not turn_at and new_heading == heading
-        heading, leg = new_heading, []
-        while at != (ahead(*town.depot) if goal == "the depot" else junction_named(goal)):
-            assert (at, heading) in town.lanes
-            leg.append((at, heading))
-            at = ahead(at, heading)
-        assert leg, "two right turns on the spot are a reversal"
-        for number in re.findall(r"\d+", calls):
-            assert town.doors[number] in leg
-            called.append(number)
-        driven += leg
-
-    assert sorted(called) == sorted(number for number, door in town.doors.items() if door in driven)
-    return driven
 
 
 def drive_round(town, printed):
     driven = follow_directions(town, printed)
     assert driven[-1] == town.depot and all(door in driven for door in town.doors.values())
     assert f"is {len(driven) - 1} stretches long" in printed
-
-
-def judge_van(town, van, printed):
-    options = " or ".join(move for move in ("straight", "right") if after(van, move[0]) in town.lanes)
-    place = f"at {name_of(ahead(*van))}, facing {van[1]}."
-    assert (f"The van is {place} It can go {options}." if options else f"The van is stuck {place} {STUCK}") in printed
-
-    # Starting again loses the drive, so no report offers just that.
-    assert printed.lower().count("start again") == printed.count(STUCK) == (options == "")
-
-    gets_home = any(town.depot in town.reached_from(lane) for lane in town.next_lanes[van])
-    assert ("There's no way home from here." in printed) == (options != "" and not gets_home)
-
-
-def waiting_line(route):
-    return f"\nThe test drive waits at {name_of(ahead(*route[-1]))}, facing {route[-1][1]}." if route[1:] else ""
-
-
-def steer_at_random(town, route, rng, ask, command=""):
-    """Steers on, mostly where the van can get home, and ends with a move that may be blocked. Returns the whole route."""
-    route, moves = list(route), ""
-    for _ in range(rng.randrange(80 if command else 8)):
-        if safe := [move for move in "sr" if after(route[-1], move) in town.lanes - town.trapped]:
-            moves += rng.choice(safe)
-            route.append(after(route[-1], moves[-1]))
-
-    moves += rng.choice("sr")
-    is_blocked = after(route[-1], moves[-1]) not in town.lanes
-    if not is_blocked:
-        route.append(after(route[-1], moves[-1]))
-
-    printed = ask(f"{command} {moves}")
-    assert follow_directions(town, printed) == route
-    assert (Town(printed).vans, Town(printed).arrows) == ([route[-1]], set(route) - {route[-1]})
-    assert (f"It stopped at move {len(moves)}," in printed) == is_blocked
-
-    last_home = max(i for i, lane in enumerate(route) if lane == town.depot)
-    served = sorted(number for number, door in town.doors.items() if door in route[:last_home])
-    assert re.findall(r"\d+", "".join(re.findall(r"it has served .*", printed))) == served
-    judge_van(town, route[-1], printed)
-    return route
 
 
 def drive_at_random(town, rng, ask):
@@ -233,25 +56,6 @@ def judge_doors(town, printed):
     for row, (number, door) in zip(rows, sorted(town.doors.items())):
         street = "-".join(map(name_of, sorted([door[0], ahead(*door)])))
         assert row == [number, street, passing(door), passing(opposite(door)), "NO" if number in town.waiting else "yes"]
-
-
-def judge_traps(town, route, printed):
-    assert (Town(printed).vans, Town(printed).arrows) == ([route[-1]], town.trapped - {route[-1]})
-    assert printed.endswith(waiting_line(route)) and ("waits" in printed) == (len(route) > 1)
-    assert ("No traps" in printed) == (not town.trapped and town.reached != {town.depot})
-
-    fates = {}
-    for lane in town.reached - town.trapped:
-        for move, action in ("s", "goes straight"), ("r", "turns right"):
-            if after(lane, move) in town.trapped:
-                ends = [end for end in town.reached_from(after(lane, move)) if not town.next_lanes[end]]
-                fates[f"{action} at {name_of(ahead(*lane))}, coming from {name_of(lane[0])}"] = [
-                    f"it can get stuck at {name_of(ahead(*end))}, facing {end[1]}" for end in ends
-                ] or ["it circles forever"]
-
-    listed = re.findall(r"^  (\w.*): (.*)", printed, re.M)
-    assert sorted(way_in for way_in, _ in listed) == sorted(fates)
-    assert all(fate in fates[way_in] for way_in, fate in listed)
 
 
 def judge_hint(start, town, goals, printed):
@@ -353,26 +157,6 @@ def repair_otherwise(start, town, closures, rng, ask):
     return town
 
 
-def launch(number):
-    """Starts the game, and returns it with a function that types a line and reads the answer."""
-    signal.alarm(60)  # An answer that's never flushed would hang both sides.
-    game = subprocess.Popen(
-        [os.environ["PROGRAM"], str(number)], stdin=subprocess.PIPE, stdout=subprocess.PIPE, encoding="utf-8"
-    )
-
-    def ask(line):
-        # A left turn is always refused in one line, which marks the end of the answer.
-        print(f"{line}\nleft", file=game.stdin, flush=True)
-        answer = []
-        for printed in game.stdout:
-            if printed.startswith("The van can't turn left."):
-                return "".join(answer).strip("\n")
-            answer.append(printed)
-        raise AssertionError("the game ended early")
-
-    return game, ask
-
-
 def play(number):
     game, ask = launch(number)
     overview = ask("")
@@ -413,11 +197,4 @@ def play(number):
     assert game.wait() == 0
 
 
-def in_each_town(usual, action):
-    for number in range(int(sys.argv[1]), int(sys.argv[2]) + 1) if sys.argv[1:] else usual:
-        print(f"town {number}", flush=True)
-        action(number)
-
-
-if __name__ == "__main__":
-    in_each_town(USUAL_TOWNS, play)
+in_each_town(USUAL_TOWNS, play)
