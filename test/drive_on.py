@@ -11,8 +11,8 @@ from itertools import takewhile
 
 sys.dont_write_bytecode = True
 from judges import follow_directions, judge_traps, steer_at_random, waiting_line
-from model import Town, after, lane_name, opposite
-from session import in_each_town, launch
+from model import after, lane_name, opposite
+from session import Map, in_each_town, launch
 
 
 def cut_line(driven, kept):
@@ -42,7 +42,7 @@ def mend_while_driving(start, rng, ask):
             assert "\n" not in printed, "a refusal is one line"
             continue
 
-        town = Town(printed)
+        town = Map(printed)
         driven, route = route, list(takewhile(lambda lane: lane in town.lanes, route))
         assert (town.vans, town.arrows) == ([route[-1]], set())
         assert printed.endswith(waiting_line(route)) and ("waits" in printed) == (len(route) > 1)
@@ -52,12 +52,12 @@ def mend_while_driving(start, rng, ask):
         assert printed.count("had driven") == (route != driven)
 
     printed = ask("restart")
-    assert Town(printed).vans == [start.depot] and "waits" not in printed
+    assert Map(printed).vans == [start.depot] and "waits" not in printed
 
 
 def play(number):
     game, ask = launch(number)
-    start = Town(ask(""))
+    start = Map(ask(""))
     mend_while_driving(start, random.Random(number), ask)
 
     if number == 1:

@@ -1,7 +1,8 @@
 """Checks of the game's answers that several scripts make."""
 import re
 
-from model import RIGHT_OF, Town, after, ahead, junction_named, name_of
+from model import RIGHT_OF, after, ahead, junction_named, name_of
+from session import Map
 
 STUCK = "Change the streets to drive on, or type drive to start again."
 
@@ -39,7 +40,7 @@ def judge_van(town, van, printed):
     # Starting again loses the drive, so no report offers just that.
     assert printed.lower().count("start again") == printed.count(STUCK) == (options == "")
 
-    gets_home = any(town.depot in town.reached_from(lane) for lane in town.next_lanes[van])
+    gets_home = town.next_lanes(van) & town.homeward
     assert ("There's no way home from here." in printed) == (options != "" and not gets_home)
 
 
@@ -62,7 +63,7 @@ def steer_at_random(town, route, rng, ask, command=""):
 
     printed = ask(f"{command} {moves}")
     assert follow_directions(town, printed) == route
-    assert (Town(printed).vans, Town(printed).arrows) == ([route[-1]], set(route) - {route[-1]})
+    assert (Map(printed).vans, Map(printed).arrows) == ([route[-1]], set(route) - {route[-1]})
     assert (f"It stopped at move {len(moves)}," in printed) == is_blocked
 
     last_home = max(i for i, lane in enumerate(route) if lane == town.depot)
@@ -73,7 +74,7 @@ def steer_at_random(town, route, rng, ask, command=""):
 
 
 def judge_traps(town, route, printed):
-    assert (Town(printed).vans, Town(printed).arrows) == ([route[-1]], town.trapped - {route[-1]})
+    assert (Map(printed).vans, Map(printed).arrows) == ([route[-1]], town.trapped - {route[-1]})
     assert printed.endswith(waiting_line(route)) and ("waits" in printed) == (len(route) > 1)
     assert ("No traps" in printed) == (not town.trapped and town.reached != {town.depot})
 
@@ -81,7 +82,7 @@ def judge_traps(town, route, printed):
     for lane in town.reached - town.trapped:
         for move, action in ("s", "goes straight"), ("r", "turns right"):
             if after(lane, move) in town.trapped:
-                ends = [end for end in town.reached_from(after(lane, move)) if not town.next_lanes[end]]
+                ends = [end for end in town.spread(after(lane, move)) if not town.next_lanes(end)]
                 fates[f"{action} at {name_of(ahead(*lane))}, coming from {name_of(lane[0])}"] = [
                     f"it can get stuck at {name_of(ahead(*end))}, facing {end[1]}" for end in ends
                 ] or ["it circles forever"]

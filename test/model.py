@@ -1,6 +1,8 @@
-"""The scripts' own model of the game's rules. It knows a town only as the game printed it."""
-import re
-from functools import cache
+"""The scripts' own model of the game's rules. It shares nothing with the game.
+
+A lane is a junction and the heading that leaves it. A stretch is its lane that goes east or south.
+"""
+from functools import cache, cached_property
 from itertools import combinations
 
 STEPS = {"north": (0, -1), "east": (1, 0), "south": (0, 1), "west": (-1, 0)}
@@ -33,83 +35,72 @@ def lane_name(lane):
     return f"{name_of(lane[0])}-{name_of(ahead(*lane))}"
 
 
+@cache
+def lanes_after(lane):
+    return {after(lane, "s"), after(lane, "r")}
+
+
+@cache
+def lanes_before(lane):
+    arriving = (opposite((lane[0], heading)) for heading in STEPS)
+    return {earlier for earlier in arriving if lane in lanes_after(earlier)}
+
+
 class Town:
-    """A town as its map shows it. A lane is a junction and the heading that leaves it."""
+    """Works out which doors are served, and where the van is trapped, with just these stretches open."""
 
-    def __init__(self, printed):
-        lines = printed.splitlines()
-        top = next(i for i, line in enumerate(lines) if line.startswith("    A "))
-        picture = [line.ljust(100) for line in lines[top:]]
-        rows = sum(bool(re.match(r" \d  ", line)) for line in picture)
-        junctions = {(x, y) for x in range(len(picture[0].split())) for y in range(rows)}
+    def __init__(self, stretches, open_stretches, depot, doors):
+        self.stretches, self.open, self.depot, self.doors = stretches, open_stretches, depot, doors
+        self.lanes = open_stretches | {opposite(stretch) for stretch in open_stretches}
 
-        self.stretches, self.lanes, self.arrows, self.vans, self.doors = [], set(), set(), [], {}
-        for start in sorted(junctions):
-            for heading, (dx, dy) in STEPS.items():
-                if ahead(start, heading) not in junctions:
-                    continue
-                if heading in ("east", "south"):
-                    self.stretches.append((start, heading))
-                x, y = 4 + 8 * start[0] + 4 * dx, 1 + 4 * start[1] + 2 * dy
-                if picture[y][x] in "─│═║":
-                    self.lanes.add((start, heading))
-                if picture[y + dy][x + 2 * dx] in "^>v<":
-                    self.arrows.add((start, heading))
-                if picture[y + dy][x + 2 * dx] in "▲►▼◄":
-                    self.vans.append((start, heading))
-                side_x, side_y = STEPS[RIGHT_OF[heading]]
-                building = picture[y + side_y][x + 2 * side_x]
-                if building != " ":
-                    self.doors[building] = (start, heading)
+    def with_open(self, open_stretches):
+        return Town(self.stretches, open_stretches, self.depot, self.doors)
 
-        self.open = frozenset(self.lanes.intersection(self.stretches))
-        self.next_lanes = {lane: {after(lane, "s"), after(lane, "r")} & self.lanes for lane in self.lanes}
-        self.depot = self.doors.pop("@")
-        self.reached = reached = self.reached_from(self.depot)
-        self.trapped = {lane for lane in reached if self.depot not in self.reached_from(lane)}
-        self.waiting = sorted(n for n, door in self.doors.items() if door not in reached - self.trapped)
+    def next_lanes(self, lane):
+        return lanes_after(lane) & self.lanes
 
-    def reached_from(self, first):
+    def spread(self, first, neighbors=lanes_after):
         found, waiting = {first}, [first]
         while waiting:
-            onward = self.next_lanes[waiting.pop()]
-            waiting += onward - found
-            found |= onward
+            new = (neighbors(waiting.pop()) & self.lanes) - found
+            waiting += new
+            found |= new
         return found
 
-    def summary(self):
-        doors = " ".join(lane_name(door) for _, door in sorted(self.doors.items()))
-        closed = " ".join(lane_name(stretch) for stretch in self.stretches if stretch not in self.open)
-        corner = name_of(ahead(*self.stretches[-1]))
-        return f"A1 to {corner}, depot {lane_name(self.depot)}, doors {doors}, closed {closed}"
+    @cached_property
+    def reached(self):
+        return self.spread(self.depot)
 
+    @cached_property
+    def homeward(self):
+        return self.spread(self.depot, lanes_before)
 
-def survey(start, open_stretches):
-    """Returns whether the town would work with just these stretches open, and whether it would be perfect."""
-    lanes = open_stretches | {opposite(stretch) for stretch in open_stretches}
-    came_from, reached = {start.depot: []}, [start.depot]
-    for lane in reached:
-        for onward in {after(lane, "s"), after(lane, "r")} & lanes:
-            if onward not in came_from:
-                reached.append(onward)
-            came_from.setdefault(onward, []).append(lane)
+    @cached_property
+    def trapped(self):
+        return self.reached - self.homeward
 
-    served, waiting = set(), [start.depot]
-    while waiting:
-        if (lane := waiting.pop()) not in served:
-            served.add(lane)
-            waiting += came_from[lane]
+    @cached_property
+    def waiting(self):
+        return sorted(n for n, door in self.doors.items() if door not in self.reached or door not in self.homeward)
 
-    works = served.issuperset(start.doors.values())
-    return works, works and served.issuperset(reached)
+    @property
+    def works(self):
+        return not self.waiting
+
+    @property
+    def is_perfect(self):
+        return self.works and not self.trapped
+
+    @property
+    def closable(self):
+        return sorted(self.open - {self.depot, opposite(self.depot)})
 
 
 @cache
 def finishes(start, opened, closures):
     """Returns the open stretches of each perfect repair that has just these openings."""
     widest = start.open | opened
-    if not survey(start, widest)[0]:
+    if not start.with_open(widest).works:
         return []
-    closable = start.open - {start.depot, opposite(start.depot)}
-    repairs = [widest - set(closed) for count in range(closures + 1) for closed in combinations(closable, count)]
-    return [repair for repair in repairs if survey(start, repair)[1]]
+    repairs = [widest - set(closed) for count in range(closures + 1) for closed in combinations(start.closable, count)]
+    return [repair for repair in repairs if start.with_open(repair).is_perfect]

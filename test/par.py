@@ -13,14 +13,14 @@ from itertools import combinations
 
 sys.dont_write_bytecode = True
 from judges import follow_directions
-from model import Town, after, finishes, lane_name, opposite, survey
-from session import in_each_town, launch
+from model import after, finishes, lane_name
+from session import Map, in_each_town, launch
 
 
 @cache
 def shortest_round(start, open_stretches):
     """Returns the lanes of the shortest round. Of two, it takes the one whose moves are later in the alphabet."""
-    lanes = open_stretches | {opposite(stretch) for stretch in open_stretches}
+    lanes = start.with_open(open_stretches).lanes
     newest, seen, home = {(start.depot, frozenset(start.doors.values())): ""}, set(), (start.depot, frozenset())
     while home not in newest:
         seen.update(newest)
@@ -70,7 +70,7 @@ def play(number):
     game, ask = launch(number)
     overview = ask("")
     openings, closures = map(int, re.search(r"open (\d+) .*close (\d+) ", overview).groups())
-    start = Town(overview)
+    start = Map(overview)
     closed = sorted(set(start.stretches) - start.open)
     lengths = {
         repair: len(shortest_round(start, repair)) - 1
@@ -84,15 +84,15 @@ def play(number):
 
     def judge(printed):
         assert f" used).\nPar: {par} stretches.\n" in printed
-        town = Town(printed)
-        works, is_perfect = survey(start, town.open)
-        if works:
+        town = Map(printed)
+        assert (town.depot, town.doors) == (start.depot, start.doors)
+        if town.works:
             route = shortest_round(start, town.open)
             assert follow_directions(town, printed) == route
-            results.append((1 + is_perfect + (town.open in goals), len(route) - 1))
+            results.append((1 + town.is_perfect + (town.open in goals), len(route) - 1))
         if town.open in goals:
             assert printed.endswith("\nA perfect repair, and at par. Type next for a new town.")
-        elif is_perfect:
+        elif town.is_perfect:
             excess = lengths[town.open] - par
             assert printed.endswith(f"\nA perfect repair, but {excess} stretches over par. Look for a shorter one, or type next.")
 
@@ -113,15 +113,14 @@ def play(number):
 
     judge(overview)
     rng = random.Random(number)
-    closable = sorted(start.open - {start.depot, opposite(start.depot)})
-    muddles = [start.open ^ {*rng.sample(closed, openings), *rng.sample(closable, closures)} for _ in range(3)]
+    muddles = [start.open ^ {*rng.sample(closed, openings), *rng.sample(start.closable, closures)} for _ in range(3)]
     for wanted in muddles + rng.choices(sorted(lengths, key=sorted), k=3):
         for stretch in sorted(wanted ^ start.open):
             judge(ask(f"{'open' if stretch in wanted else 'close'} {lane_name(stretch)}"))
         if wanted == muddles[0]:
             follow("hint")
         follow("hint par")
-        assert Town(ask("map")).open in goals
+        assert Map(ask("map")).open in goals
         judge(ask("undo"))
         judge(ask("restart"))
 

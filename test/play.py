@@ -15,8 +15,8 @@ from pathlib import Path
 
 sys.dont_write_bytecode = True
 from judges import follow_directions, judge_traps, judge_van, steer_at_random, waiting_line
-from model import Town, ahead, finishes, lane_name, name_of, opposite, survey
-from session import in_each_town, launch
+from model import ahead, finishes, lane_name, name_of, opposite
+from session import Map, in_each_town, launch
 
 OUTCOMES = {
     (True, True): "there and home",
@@ -48,8 +48,7 @@ def drive_at_random(town, rng, ask):
 
 def judge_doors(town, printed):
     def passing(lane):
-        gets_home = lane in town.lanes and town.depot in town.reached_from(lane)
-        return f"{lane[1]}: {OUTCOMES[lane in town.reached, gets_home]}"
+        return f"{lane[1]}: {OUTCOMES[lane in town.reached, lane in town.homeward]}"
 
     rows = [re.split("  +", row) for row in printed.splitlines() if row[:1].isdigit()]
     assert len(rows) == len(town.doors)
@@ -59,7 +58,7 @@ def judge_doors(town, printed):
 
 
 def judge_hint(start, town, goals, printed):
-    if not town.waiting and not town.trapped:
+    if town.is_perfect:
         assert printed == "There's nothing left to mend."
     elif not goals:
         assert printed.startswith("The surveyor")
@@ -72,7 +71,7 @@ def judge_hint(start, town, goals, printed):
 
 
 def judge(start, overview, ask):
-    town = Town(overview)
+    town = Map(overview)
     goals = finishes(start, town.open - start.open, int(re.search(r"close (\d+) \(", overview)[1]))
     judge_hint(start, town, goals, ask("hint"))
     judge_doors(town, ask("check"))
@@ -82,9 +81,9 @@ def judge(start, overview, ask):
         assert re.findall(r"\d+", overview.split("Not served:")[1]) == town.waiting
     else:
         drive_round(town, overview)
-    assert ("A perfect repair," in overview) == (not town.waiting and not town.trapped)
-    assert overview.endswith(CARELESS) == bool(not town.waiting and town.trapped and goals)
-    assert overview.endswith(TRAPS_REMAIN) == bool(not town.waiting and town.trapped and not goals)
+    assert ("A perfect repair," in overview) == town.is_perfect
+    assert overview.endswith(CARELESS) == bool(town.works and town.trapped and goals)
+    assert overview.endswith(TRAPS_REMAIN) == bool(town.works and town.trapped and not goals)
     return town
 
 
@@ -133,7 +132,7 @@ def follow_hints(start, town, openings, closures, ask):
             changed.append(hint[1])
             town = judge(start, ask(hint[0]), ask)
 
-    assert not town.waiting and not town.trapped
+    assert town.is_perfect
     assert ask("hint") == "There's nothing left to mend."
     assert (town.depot, town.doors) == (start.depot, start.doors)
     assert len(town.open - start.open) <= openings and len(start.open - town.open) <= closures
@@ -148,8 +147,8 @@ def repair_otherwise(start, town, closures, rng, ask):
         for added in start.stretches
         if added not in start.open
     ]
-    wanted = rng.choice([streets for streets in dict.fromkeys(moved) if survey(start, streets)[0]])
-    wanted -= set(rng.sample(sorted(start.open - {start.depot, opposite(start.depot)}), closures))
+    wanted = rng.choice([streets for streets in dict.fromkeys(moved) if start.with_open(streets).works])
+    wanted -= set(rng.sample(start.closable, closures))
 
     # Putting stretches back comes first, to free the allowance.
     for stretch in sorted(wanted ^ town.open, key=lambda stretch: (stretch in wanted ^ start.open, stretch)):
@@ -157,15 +156,22 @@ def repair_otherwise(start, town, closures, rng, ask):
     return town
 
 
+def summary(town):
+    doors = " ".join(lane_name(door) for _, door in sorted(town.doors.items()))
+    closed = " ".join(lane_name(stretch) for stretch in town.stretches if stretch not in town.open)
+    corner = name_of(ahead(*town.stretches[-1]))
+    return f"A1 to {corner}, depot {lane_name(town.depot)}, doors {doors}, closed {closed}"
+
+
 def play(number):
     game, ask = launch(number)
     overview = ask("")
     openings, closures = map(int, re.search(r"open (\d+) .*close (\d+) ", overview).groups())
-    start = Town(overview)
+    start = Map(overview)
     judge(start, overview, ask)
     assert start.waiting
     if number in USUAL_TOWNS:
-        found = f"open {openings}, close {closures}, {start.summary()}"
+        found = f"open {openings}, close {closures}, {summary(start)}"
         assert found == RECORDED[str(number)], f"this town has changed, and is now {number}: {found}"
 
     rng = random.Random(number)

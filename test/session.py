@@ -1,8 +1,44 @@
-"""Runs the built game through pipes."""
+"""Runs the built game through pipes, and reads towns off its maps."""
 import os
+import re
 import signal
 import subprocess
 import sys
+
+from model import RIGHT_OF, STEPS, Town, ahead
+
+
+class Map(Town):
+    """A town as a printed map shows it, with the arrows and vans that are drawn there."""
+
+    def __init__(self, printed):
+        lines = printed.splitlines()
+        top = next(i for i, line in enumerate(lines) if line.startswith("    A "))
+        picture = [line.ljust(100) for line in lines[top:]]
+        rows = sum(bool(re.match(r" \d  ", line)) for line in picture)
+        junctions = {(x, y) for x in range(len(picture[0].split())) for y in range(rows)}
+
+        stretches, lanes, buildings, self.arrows, self.vans = [], set(), {}, set(), []
+        for start in sorted(junctions):
+            for heading, (dx, dy) in STEPS.items():
+                if ahead(start, heading) not in junctions:
+                    continue
+                if heading in ("east", "south"):
+                    stretches.append((start, heading))
+                x, y = 4 + 8 * start[0] + 4 * dx, 1 + 4 * start[1] + 2 * dy
+                if picture[y][x] in "─│═║":
+                    lanes.add((start, heading))
+                if picture[y + dy][x + 2 * dx] in "^>v<":
+                    self.arrows.add((start, heading))
+                if picture[y + dy][x + 2 * dx] in "▲►▼◄":
+                    self.vans.append((start, heading))
+                side_x, side_y = STEPS[RIGHT_OF[heading]]
+                building = picture[y + side_y][x + 2 * side_x]
+                if building != " ":
+                    buildings[building] = (start, heading)
+
+        depot = buildings.pop("@")
+        super().__init__(stretches, frozenset(lanes.intersection(stretches)), depot, buildings)
 
 
 def launch(number):
