@@ -97,10 +97,27 @@ class Town:
 
 
 @cache
-def finishes(start, opened, closures):
+def finishes(start, opened):
     """Returns the open stretches of each perfect repair that has just these openings."""
     widest = start.open | opened
     if not start.with_open(widest).works:
         return []
-    repairs = [widest - set(closed) for count in range(closures + 1) for closed in combinations(start.closable, count)]
+    closings = [closed for count in range(start.closures + 1) for closed in combinations(start.closable, count)]
+    repairs = [widest - set(closed) for closed in closings]
     return [repair for repair in repairs if start.with_open(repair).is_perfect]
+
+
+def first_step(start, now, goals):
+    """Returns the words for the first step toward the nearest of these repairs, or None if this is one."""
+    fewest = min(len(goal ^ now) for goal in goals)
+    steps = {step for goal in goals if len(goal ^ now) == fewest for step in goal ^ now}
+    for words, stretches in (
+        ("open {} again", start.open - now),
+        ("close {} again", now - start.open),
+        ("open {}", steps - now),
+        ("close {}", now),
+    ):
+        if steps & stretches:
+            first = min(steps & stretches, key=lambda step: (step[0][1], step[0][0], step[1] == "south"))
+            return words.format(lane_name(first))
+    return None

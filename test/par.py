@@ -6,15 +6,14 @@ round, the verdict, `hint par`, the score and, if there's no finish, `hint`. Wit
 plays that range of towns.
 """
 import random
-import re
 import sys
 from functools import cache
 from itertools import combinations
 
 sys.dont_write_bytecode = True
 from judges import follow_directions
-from model import after, finishes, lane_name
-from session import Map, in_each_town, launch
+from model import after, finishes, first_step, lane_name
+from session import Map, Start, follow_hints, in_each_town, launch
 
 
 @cache
@@ -38,22 +37,6 @@ def shortest_round(start, open_stretches):
     return route
 
 
-def first_step(start, now, goals):
-    """Returns the words for the first step toward the nearest of these repairs, or None if this is one."""
-    fewest = min(len(goal ^ now) for goal in goals)
-    steps = {step for goal in goals if len(goal ^ now) == fewest for step in goal ^ now}
-    for words, stretches in (
-        ("open {} again", start.open - now),
-        ("close {} again", now - start.open),
-        ("open {}", steps - now),
-        ("close {}", now),
-    ):
-        if steps & stretches:
-            first = min(steps & stretches, key=lambda step: (step[0][1], step[0][0], step[1] == "south"))
-            return words.format(lane_name(first))
-    return None
-
-
 def par_hint(start, now, goals):
     step = first_step(start, now, goals)
     return f"For par, {step}." if step else "You're at par already."
@@ -69,14 +52,13 @@ def surveyors_hint(start, now, repairs):
 def play(number):
     game, ask = launch(number)
     overview = ask("")
-    openings, closures = map(int, re.search(r"open (\d+) .*close (\d+) ", overview).groups())
-    start = Map(overview)
+    start = Start(overview)
     closed = sorted(set(start.stretches) - start.open)
     lengths = {
         repair: len(shortest_round(start, repair)) - 1
-        for count in range(openings + 1)
+        for count in range(start.openings + 1)
         for opened in combinations(closed, count)
-        for repair in finishes(start, frozenset(opened), closures)
+        for repair in finishes(start, frozenset(opened))
     }
     par = min(lengths.values())
     goals = [repair for repair in lengths if lengths[repair] == par]
@@ -97,7 +79,7 @@ def play(number):
             assert printed.endswith(f"\nA perfect repair, but {excess} stretches over par. Look for a shorter one, or type next.")
 
         assert ask("hint par") == par_hint(start, town.open, goals)
-        if not finishes(start, town.open - start.open, closures):
+        if not finishes(start, town.open - start.open):
             assert ask("hint") == surveyors_hint(start, town.open, lengths)
         if results:
             stars, length = min(results, key=lambda result: (-result[0], result[1]))
@@ -107,13 +89,15 @@ def play(number):
             assert ask("score") == "Total: 0 stars."
 
     def follow(kind):
-        for _ in range(2 * (openings + closures)):
-            if hint := re.search(r"(open|close) \w+-\w+.*", ask(kind)):
-                judge(ask(hint[0]))
+        for answer in follow_hints(start, Map(ask("map")), kind, ask):
+            judge(answer)
 
     judge(overview)
     rng = random.Random(number)
-    muddles = [start.open ^ {*rng.sample(closed, openings), *rng.sample(start.closable, closures)} for _ in range(3)]
+    muddles = [
+        start.open ^ {*rng.sample(closed, start.openings), *rng.sample(start.closable, start.closures)}
+        for _ in range(3)
+    ]
     for wanted in muddles + rng.choices(sorted(lengths, key=sorted), k=3):
         for stretch in sorted(wanted ^ start.open):
             judge(ask(f"{'open' if stretch in wanted else 'close'} {lane_name(stretch)}"))

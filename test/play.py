@@ -15,8 +15,8 @@ from pathlib import Path
 
 sys.dont_write_bytecode = True
 from judges import follow_directions, judge_traps, judge_van, steer_at_random, waiting_line
-from model import ahead, finishes, lane_name, name_of, opposite
-from session import Map, in_each_town, launch
+from model import ahead, finishes, first_step, lane_name, name_of, opposite
+from session import Map, Start, follow_hints, in_each_town, launch
 
 OUTCOMES = {
     (True, True): "there and home",
@@ -60,19 +60,15 @@ def judge_doors(town, printed):
 def judge_hint(start, town, goals, printed):
     if town.is_perfect:
         assert printed == "There's nothing left to mend."
-    elif not goals:
-        assert printed.startswith("The surveyor")
+    elif goals:
+        assert printed == f"Your openings will do. Now {first_step(start, town.open, goals)}."
     else:
-        fewest = min(len(goal ^ town.open) for goal in goals)
-        steps = {step for goal in goals if len(goal ^ town.open) == fewest for step in goal ^ town.open}
-        reopenings = steps & (start.open - town.open)
-        name = lane_name(min(reopenings or steps, key=lambda step: (step[0][1], step[0][0], step[1] == "south")))
-        assert printed == "Your openings will do. Now " + (f"open {name} again." if reopenings else f"close {name}.")
+        assert printed.startswith("The surveyor")  # par.py checks which step it names.
 
 
 def judge(start, overview, ask):
     town = Map(overview)
-    goals = finishes(start, town.open - start.open, int(re.search(r"close (\d+) \(", overview)[1]))
+    goals = finishes(start, town.open - start.open)
     judge_hint(start, town, goals, ask("hint"))
     judge_doors(town, ask("check"))
     judge_van(town, town.depot, ask("drive"))
@@ -87,8 +83,9 @@ def judge(start, overview, ask):
     return town
 
 
-def meddle(start, openings, closures, rng, ask):
+def meddle(start, rng, ask):
     """Opens, closes and undoes at random, and stops when the whole allowance is spent."""
+    openings, closures = start.openings, start.closures
     town, history, turns = start, [], 0
     while turns < 40 or (len(town.open - start.open), len(start.open - town.open)) != (openings, closures):
         turns += 1
@@ -123,23 +120,18 @@ def meddle(start, openings, closures, rng, ask):
     return town
 
 
-def follow_hints(start, town, openings, closures, ask):
-    """At worst, each of the player's changes is put back, and then the whole allowance is spent."""
-    changed = []
-    for _ in range(len(town.open ^ start.open) + openings + closures):
-        if hint := re.search(r"(?:open|close) (\w+-\w+).*", ask("hint")):
-            assert hint[1] not in changed, f"the hints change {hint[1]} twice"
-            changed.append(hint[1])
-            town = judge(start, ask(hint[0]), ask)
+def repair_by_hints(start, town, ask):
+    for answer in follow_hints(start, town, "hint", ask):
+        town = judge(start, answer, ask)
 
     assert town.is_perfect
     assert ask("hint") == "There's nothing left to mend."
     assert (town.depot, town.doors) == (start.depot, start.doors)
-    assert len(town.open - start.open) <= openings and len(start.open - town.open) <= closures
+    assert len(town.open - start.open) <= start.openings and len(start.open - town.open) <= start.closures
     return town
 
 
-def repair_otherwise(start, town, closures, rng, ask):
+def repair_otherwise(start, town, rng, ask):
     """From a town that works, moves an opening to where it still does, and spends the closures at random."""
     moved = [
         start.open | town.open - {dropped} | {added}
@@ -148,7 +140,7 @@ def repair_otherwise(start, town, closures, rng, ask):
         if added not in start.open
     ]
     wanted = rng.choice([streets for streets in dict.fromkeys(moved) if start.with_open(streets).works])
-    wanted -= set(rng.sample(start.closable, closures))
+    wanted -= set(rng.sample(start.closable, start.closures))
 
     # Putting stretches back comes first, to free the allowance.
     for stretch in sorted(wanted ^ town.open, key=lambda stretch: (stretch in wanted ^ start.open, stretch)):
@@ -166,34 +158,33 @@ def summary(town):
 def play(number):
     game, ask = launch(number)
     overview = ask("")
-    openings, closures = map(int, re.search(r"open (\d+) .*close (\d+) ", overview).groups())
-    start = Map(overview)
+    start = Start(overview)
     judge(start, overview, ask)
     assert start.waiting
     if number in USUAL_TOWNS:
-        found = f"open {openings}, close {closures}, {summary(start)}"
+        found = f"open {start.openings}, close {start.closures}, {summary(start)}"
         assert found == RECORDED[str(number)], f"this town has changed, and is now {number}: {found}"
 
     rng = random.Random(number)
     for _ in range(5):
         drive_at_random(start, rng, ask)
 
-    follow_hints(start, start, openings, closures, ask)
-    for _ in range(openings + closures):
+    repair_by_hints(start, start, ask)
+    for _ in range(start.openings + start.closures):
         ask("undo")
     assert overview.endswith(ask("map"))
 
-    town = meddle(start, openings, closures, rng, ask)
+    town = meddle(start, rng, ask)
     drive_at_random(town, rng, ask)
-    town = follow_hints(start, town, openings, closures, ask)
+    town = repair_by_hints(start, town, ask)
 
     for _ in range(2):
-        town = repair_otherwise(start, town, closures, rng, ask)
-        town = follow_hints(start, town, openings, closures, ask)
+        town = repair_otherwise(start, town, rng, ask)
+        town = repair_by_hints(start, town, ask)
 
     # One opening short of a perfect repair, all of the player's moves are right.
     town = judge(start, ask(f"close {lane_name(rng.choice(sorted(town.open - start.open)))}"), ask)
-    follow_hints(start, town, openings, closures, ask)
+    repair_by_hints(start, town, ask)
 
     if number == LAST_TOWN:
         assert "This is the last town." in ask("next")

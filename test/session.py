@@ -41,6 +41,14 @@ class Map(Town):
         super().__init__(stretches, frozenset(lanes.intersection(stretches)), depot, buildings)
 
 
+class Start(Map):
+    """A town as the game first shows it, with its allowance."""
+
+    def __init__(self, overview):
+        super().__init__(overview)
+        self.openings, self.closures = map(int, re.search(r"Allowance: open (\d+) .*close (\d+) ", overview).groups())
+
+
 def launch(number):
     """Starts the game, and returns it with a function that types a line and reads the answer."""
     signal.alarm(60)  # An answer that's never flushed would hang both sides.
@@ -59,6 +67,18 @@ def launch(number):
         raise AssertionError("the game ended early")
 
     return game, ask
+
+
+def follow_hints(start, town, kind, ask):
+    """Types this kind of hint as it's printed, for as long as it names a step, and yields each answer."""
+    # At worst, each of the player's changes is put back, and then the whole allowance is spent.
+    most = len(town.open ^ start.open) + start.openings + start.closures
+    changed = []
+    while hint := re.search(r"(?:open|close) (\w+-\w+).*", ask(kind)):
+        assert hint[1] not in changed, f"the hints change {hint[1]} twice"
+        changed.append(hint[1])
+        assert len(changed) <= most, "the hints go on too long"
+        yield ask(hint[0])
 
 
 def in_each_town(usual, action):
