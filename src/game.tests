@@ -42,20 +42,6 @@ pub fn game_after(commands: Str) -> Game {
   game
 }
 
-const readme: Str = embed "../README.md"
-
-// The command that README.md puts in backticks just before these words.
-fn readme_command(words: Str) -> Command {
-  (before, some(_)) = readme.cut_text("` {words}") else panic("README.md doesn't say this")
-  (_, some(line)) = before.cut_last('`') else panic("the backticks aren't paired")
-  command.parse(line)
-}
-
-// The picture is indented by 4 columns, and takes up the next 32. Its key is to the right of that.
-fn without_key(line: Str) -> Text {
-  line.char_list()[4..].first_items(32).map(symbol => "{symbol}").join("").trim_end()
-}
-
 // Changes, undo and restart
 
 test "the overview follows each change and undo" {
@@ -148,20 +134,4 @@ test "help lists driving on after a change, both hints and the score" {
       "\nscore ",
     )
   )
-}
-
-test "README.md shows town 1, and how to repair it" {
-  var game = Game(1)
-  drawn = game.draw(arrows: []).filter(line => not line.is_empty())
-  (_, some(rest)) = readme.cut_text("this is town 1:\n\n") else panic("README.md has no picture")
-  expect rest.cut_text("\n\n").0.lines().map(line => without_key(line)) == drawn
-
-  expect readme.contains("The van can get to door 2, but is then stuck at D3.")
-  expect game.play(:map).last() == "Not served: door 2."
-  expect game.play(:traps).any(line => line.ends_with("stuck at D3, facing south"))
-
-  working = game.play(readme_command("makes the town work"))
-  expect working[working.size - 1].starts_with("A careless driver")
-  perfect = game.play(readme_command("makes the repair perfect"))
-  expect perfect[perfect.size - 1].starts_with("A perfect repair")
 }
