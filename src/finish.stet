@@ -89,8 +89,9 @@ fn finishes_by_closing(puzzle: Puzzle, town: Town, closable: [Stretch]) -> List<
   }
 
   for index, stretch in closable {
-    // The list holds just finishes, and all of those that close none of the later stretches.
     invariant every goal in found { is_finish(puzzle, town, goal) }
+
+    // The list has every finish that closes none of the later stretches.
     invariant has_all_finishes(found, puzzle, town, closable[..index])
 
     var closed = town

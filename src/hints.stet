@@ -17,7 +17,7 @@ import ./town {
 pub data Step { change: Change, aim: Aim }
 
 // The kinds of step, in the order that hints prefer them.
-pub type StepKind = take_back_closure | take_back_opening | new_opening | new_closure
+pub spec type StepKind = take_back_closure | take_back_opening | new_opening | new_closure
 
 pub spec fn kind_of(works: Roadworks, stretch: Stretch) -> StepKind {
   match (works.puzzle.town.streets.open.has(stretch), works.town.streets.open.has(stretch)) {

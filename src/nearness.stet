@@ -60,7 +60,7 @@ proof fn same_streets_are_as_far(town: Town, a: Town, b: Town) {
 
   // Neither town takes more closures than the other, or more openings.
   counts_no_more(now, first, now, second)
-  counts_no_more(now, second, now, first)
+  counts_no_more(now, second, now, first)  // The same, the other way around.
   counts_no_more(first, now, second, now)
   counts_no_more(second, now, first, now)
 }

@@ -105,8 +105,6 @@ pub fn Repairs.finishes(self, town: Town) -> List<Town> {
         is_listed(goal, found)
       }
     }
-  } by {
-    prove is_finish(@puzzle, town, repair)
   }
 
   prove if not found.is_empty() { is_finish(@puzzle, town, found[0]) }

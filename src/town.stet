@@ -150,9 +150,9 @@ pub proof fn same_streets_are_perfect(repaired: Town, town: Town) {
     town.streets.connects(town.depot, lane) == repaired.streets.connects(town.depot, lane)
       and town.streets.connects(lane, town.depot) == repaired.streets.connects(lane, town.depot)
   } by {
-    more_streets_connect(town.streets, repaired.streets, town.depot, lane)
-    more_streets_connect(repaired.streets, town.streets, town.depot, lane)
-    more_streets_connect(town.streets, repaired.streets, lane, town.depot)
-    more_streets_connect(repaired.streets, town.streets, lane, town.depot)
+    more_streets_connect(town.streets, repaired.streets, town.depot, lane)  // Out, in the repair.
+    more_streets_connect(repaired.streets, town.streets, town.depot, lane)  // Out, in the town.
+    more_streets_connect(town.streets, repaired.streets, lane, town.depot)  // Back, in the repair.
+    more_streets_connect(repaired.streets, town.streets, lane, town.depot)  // Back, in the town.
   }
 }

@@ -42,8 +42,8 @@ proof fn same_streets_are_as_long(repair: Town, length: Int) {
       town.has_round_within(length) and not town.has_round_within(length - 1)
     }
   } by {
-    more_streets_keep_rounds(repair, town, length)
-    more_streets_keep_rounds(town, repair, length - 1)  // Each has the other's rounds.
+    more_streets_keep_rounds(repair, town, length)      // The town has the repair's rounds.
+    more_streets_keep_rounds(town, repair, length - 1)  // It has no others.
   }
 }
 

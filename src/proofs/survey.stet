@@ -10,11 +10,13 @@ proof fn stays_served(town: Town, journey: Journey) {
 
   (lanes, last) = (journey.lanes, journey.lanes.size - 1)
 
-  // The van can get to the last lane, and neither move from the one before it is a way into a trap.
+  // The van can get to the last lane, and going straight into it isn't a way into a trap.
   route_connects(town.streets, journey, town.depot, lanes[last])
   if last > 0 {
     stays_served(town, Journey { lanes: lanes[..last] })
     prove not Trap { from: lanes[last - 1], move: :straight, into: lanes[last] }.is_in(town)
+
+    // Nor is a right turn.
     prove not Trap { from: lanes[last - 1], move: :right, into: lanes[last] }.is_in(town)
   }
 }
